@@ -1,0 +1,22 @@
+# Notes
+
+## Open questions about the spec
+- **When have "fifteen full days" passed?** Neither the promised day nor the day of the call counts
+  as a full day. So a delivery promised for 1 March can be disputed from 17 March, not 16 March. If
+  the issuer means the 16th, it can write 14 in the codes file.
+- **What if two codes qualify?** The spec speaks of "the one reason code", and gives no order among
+  codes. So the dispute is referred, with both named, and the console doesn't pick.
+- **What if a wait ends after the filing deadline,** as for goods that were ordered months ahead?
+  The deadline counts from the transaction, so the code can never be used. The referral says so.
+
+## Rules that must always hold
+1. An interview ends with exactly one code or an explicit referral, never both and never neither.
+2. A code is never offered while any of its conditions fails or hasn't been asked about.
+3. Non-receipt isn't offered until fifteen full days after the promised date, if one was given.
+4. The filing deadline is the transaction date plus the code's window in calendar days, and a code
+   whose deadline has passed is refused.
+5. A cardholder who qualifies for just one code is offered that code.
+6. Nobody is asked a question twice, or one that no remaining code depends on.
+
+## Other rules
+- A code can still be filed on the day of its deadline.
