@@ -1,0 +1,27 @@
+// The command: reads the issuer's codes, and lists them.
+must only panic explicitly
+
+import cli
+import io
+import system
+import ./rulebook
+
+// Interviews a cardholder, and prints the dispute's reason code or a referral.
+data Options {
+  codes: cli.File,  // the issuer's file of reason codes
+}
+
+Options is cli.Cli { codes as "CODES" }
+
+fn report_error(exit_code: u8, message: Str) -> u8 {
+  io.report(exit_code, "intake: {system.unquoted_line(message)}")
+}
+
+fn main() -> u8 {
+  options = cli.read<Options>("intake") catch e { return cli.report(e) }
+  source = io.read_text(options.codes.path()) catch e { return report_error(2, "{e}") }
+  book = rulebook.parse(source) catch e { return report_error(2, "the codes file: {e.message}") }
+
+  for code in book.codes { Console.print("{code.code} {code.title}") }
+  0
+}

@@ -1,0 +1,54 @@
+import ./samples
+
+// Returns what's wrong with the sample file once `from` is replaced by `to`.
+fn mistake_after(from: Str, to: Str) -> Text {
+  _ = parse(samples.codes_text().replace(from, to)) catch e { return e.message }
+  "nothing"
+}
+
+test "the sample file is read in its own order" {
+  book = samples.book()
+  expect book.complaints.keys()[0] == "not_received"
+  expect book.codes[0].window_days == 120
+  expect book.codes[0].conditions[0]
+    == Condition { question: "promised_date", must: :wait_full_days(15) }
+  expect book.codes[1].min_amount == 10.00
+}
+
+test "a code can only name what the file declares" {
+  expect mistake_after(`["not_received"]`, `["lost"]`) == `code C1: there's no complaint "lost"`
+  expect mistake_after(`"question": "promised_date"`, `"question": "due"`)
+    == `code C1: there's no question "due"`
+  expect mistake_after(`["twice"]`, `["thrice"]`)
+    == `code P1: "charge_error" has no choice "thrice"`
+}
+
+test "a condition has to suit its question" {
+  expect mistake_after(`{"wait_full_days": 15}`, each(`"be_yes"`, `{"be_one_of": ["a"]}`))
+    == `code C1: the condition on "promised_date" doesn't suit that kind of answer`
+  expect mistake_after(`"be_no"`, each(`"be_before_transaction"`, `{"wait_full_days": 1}`))
+    == `code F1: the condition on "card_shared" doesn't suit that kind of answer`
+}
+
+test "a code is listed once" {
+  expect mistake_after(`"C2"`, `"C1"`) == "code C1: it's listed twice"
+}
+
+test "a mistake in the JSON is reported with its place" {
+  expect mistake_after("min_amount", "minimum")
+    == `"codes[1]": line 93: the name at column 7 isn't allowed here`
+  expect mistake_after(`"window_days": 90`, `"window_days": -1`)
+    == `"codes[4].window_days": must be 0 to 36500`
+  expect mistake_after(`["twice"]`, "[]")
+    == `"codes[4].conditions[0].must.be_one_of": can't be empty`
+  expect mistake_after(`"Duplicate charge"`, `" "`) == `"codes[4].title": can't be blank`
+  expect mistake_after(`"has_receipt": {`, `"one_purchase": {`)
+    == `"questions.*, line 38": appears twice`
+}
+
+test "a damaged file is read or refused, without a panic" (position: u16, new_byte: u8?) {
+  var damaged = samples.codes_text().into_bytes()
+  at = Int(position) % damaged.size
+  if new_byte is some(byte) { damaged[at] = byte } else { damaged.truncate(at) }
+  _ = parse(damaged.utf8_lossy()) catch e { expect not e.message.is_empty() }
+}
