@@ -1,0 +1,101 @@
+// Whether the facts allow one code. The spec functions state the rules, and the code is proved to
+// follow them.
+import time { Date, epoch_day }
+import ./facts { Answer, Facts }
+import ./rulebook { Code, Condition, Requirement }
+
+// The days that lie strictly between two dates. Neither end is a full day of waiting.
+spec fn full_days_between(since: Date, to: Date) -> Int { epoch_day(to) - epoch_day(since) - 1 }
+
+spec fn satisfies(answer: Answer, must: Requirement, charged: Date, today: Date) -> Bool {
+  match answer {
+    :yes => must is :be_yes
+    :no => must is :be_no
+    :choice(id) => must is :be_one_of(accepted) and accepted.has(id)
+    :date(date) => (must is :wait_full_days(days) and full_days_between(date, today) >= days)
+      or (must is :be_before_transaction and epoch_day(date) < epoch_day(charged))
+    :no_date => must is :wait_full_days(_)
+  }
+}
+
+pub spec fn is_met(condition: Condition, facts: Facts, today: Date) -> Bool {
+  facts.answers.get(condition.question) is some(answer)
+    and satisfies(answer, condition.must, facts.transaction.date, today)
+}
+
+pub spec fn is_broken(condition: Condition, facts: Facts, today: Date) -> Bool {
+  facts.answers.has(condition.question) and not is_met(condition, facts, today)
+}
+
+// Nothing that is known so far stands against the code.
+pub spec fn is_possible(code: Code, facts: Facts, today: Date) -> Bool {
+  facts.complaint is some(complaint)
+    and code.complaints.has(complaint)
+    and epoch_day(today) <= epoch_day(facts.transaction.date) + code.window_days
+    and facts.transaction.amount >= code.min_amount
+    and every condition in code.conditions { not is_broken(condition, facts, today) }
+}
+
+pub spec fn qualifies(code: Code, facts: Facts, today: Date) -> Bool {
+  is_possible(code, facts, today)
+    and every condition in code.conditions { is_met(condition, facts, today) }
+}
+
+pub type Refusal = other_complaint | deadline_passed | amount_too_small | unmet(Condition)
+
+pub type Standing =
+  | qualified
+  | open  // Some of its questions haven't been answered.
+  | refused(Refusal)
+
+// The last day on which the dispute can be filed under this code.
+pub fn deadline(code: Code, charged: Date) -> Date {
+  claim epoch_day(result) == epoch_day(charged) + code.window_days
+
+  proof time.date_round_trip_from_day(epoch_day(charged) + code.window_days)
+  charged.plus_days(code.window_days) else panic("no transaction is dated after the year 9898")
+}
+
+// The first day on which `days` full days have passed, or none if that's after the year 9999.
+pub fn end_of_wait(since: Date, days: rulebook.Days) -> Date? {
+  claim if result is some(first_day) { full_days_between(since, first_day) == days }
+
+  proof time.date_round_trip_from_day(epoch_day(since) + days + 1)
+  since.plus_days(days + 1)
+}
+
+fn accepts(must: Requirement, answer: Answer, charged: Date, today: Date) -> Bool {
+  claim result == satisfies(answer, must, charged, today)
+
+  match must {
+    :be_yes => answer is :yes
+    :be_no => answer is :no
+    :be_one_of(accepted) => answer is :choice(id) and accepted.has(id)
+    :wait_full_days(days) =>
+      answer is :no_date or (answer is :date(since) and time.days_between(since, today) > days)
+    :be_before_transaction => answer is :date(date) and date.is_before(charged)
+  }
+}
+
+pub fn standing(code: Code, facts: Facts, today: Date) -> Standing {
+  claim (result is :qualified) == qualifies(code, facts, today)
+  claim (result is :refused(_)) == not is_possible(code, facts, today)
+  claim if result is :refused(:unmet(condition)) { is_broken(condition, facts, today) }
+
+  charged = facts.transaction.date
+  complaint = facts.complaint else return :refused(:other_complaint)
+  if not code.complaints.has(complaint) { return :refused(:other_complaint) }
+  if deadline(code, charged).is_before(today) { return :refused(:deadline_passed) }
+  if facts.transaction.amount < code.min_amount { return :refused(:amount_too_small) }
+
+  for condition in code.conditions {
+    answer = facts.answers.get(condition.question) else continue
+    if not accepts(condition.must, answer, charged, today) { return :refused(:unmet(condition)) }
+  }
+
+  if code.conditions.all(condition => facts.answers.has(condition.question)) {
+    :qualified
+  } else {
+    :open
+  }
+}
