@@ -1,0 +1,110 @@
+// Narrows a complaint to one code, by choosing the next question or ending the questions.
+import time { Date, epoch_day }
+import ./eligibility { is_possible, qualifies, standing }
+import ./facts { Facts }
+import ./rulebook { Code, Condition, Days }
+
+// A code that may be offered. Only this module can make one.
+pub type Filing {
+  pub readonly code: Code,
+  pub readonly facts: Facts,
+  pub readonly today: Date,
+  pub readonly deadline: Date,
+}
+  claim qualifies(@code, @facts, @today)
+  claim epoch_day(@deadline) == epoch_day(@facts.transaction.date) + @code.window_days
+
+pub type Step = ask(question: Text) | offer(Filing) | several_fit | none_fits
+
+spec fn depends_on(code: Code, question: Str) -> Bool {
+  any condition in code.conditions { condition.question == question }
+}
+
+spec fn is_only_fit(codes: [Code], index: Int, facts: Facts, today: Date) -> Bool {
+  0 <= index < codes.size
+    and qualifies(codes[index], facts, today)
+    and every other in 0..codes.size {
+      other == index or not is_possible(codes[other], facts, today)
+    }
+}
+
+pub fn next_step(codes: [Code], facts: Facts, today: Date) -> Step {
+  // A code is offered exactly when it qualifies and every other code has been ruled out.
+  claim if result is :offer(filing) {
+    identical(filing.facts, facts) and filing.today == today and any i in 0..codes.size {
+      codes[i] == filing.code and is_only_fit(codes, i, facts, today)
+    }
+  }
+
+  claim every i in 0..codes.size {
+    if is_only_fit(codes, i, facts, today) { result is :offer(_) }
+  }
+
+  // A question is new, and a code that's still possible depends on it.
+  claim if result is :ask(question) {
+    not facts.answers.has(question) and any code in codes {
+      is_possible(code, facts, today) and depends_on(code, question)
+    }
+  }
+
+  // Nobody is referred without cause.
+  claim (result is :none_fits) == every code in codes { not is_possible(code, facts, today) }
+  claim (result is :several_fit) == any j in 0..codes.size {
+    qualifies(codes[j], facts, today) and any i in 0..j { qualifies(codes[i], facts, today) }
+  }
+
+  var fit: Size? = none, first_open: Size? = none
+  for i, code in codes {
+    invariant if fit is some(at) { at < i and qualifies(codes[at], facts, today) }
+    invariant every k in 0..i {
+      if qualifies(codes[k], facts, today) { fit == k }
+    }
+
+    invariant if first_open is some(at) {
+      at < i and is_possible(codes[at], facts, today) and not qualifies(codes[at], facts, today)
+    }
+
+    invariant if first_open is none {
+      every k in 0..i { fit == k or not is_possible(codes[k], facts, today) }
+    }
+
+    match standing(code, facts, today) {
+      :qualified => if fit is none { fit = i } else { return :several_fit }
+      :open => first_open = first_open else i
+      :refused(_) => {}
+    }
+  }
+
+  // Even if one code qualifies, an open one has to be settled, since it might qualify too.
+  if first_open is some(open) {
+    unasked = codes[open].conditions.first_where(each => not facts.answers.has(each.question))
+      else panic("an open code has an unanswered question")
+    return :ask(unasked.question)
+  }
+
+  code = codes[fit else return :none_fits]
+  :offer(Filing {
+    code,
+    facts,
+    today,
+    deadline: eligibility.deadline(code, facts.transaction.date),
+  })
+}
+
+// The harm to a cardholder is a dispute that the network throws out, for being late or early.
+pub proof fn a_filing_is_never_late(filing: Filing) {
+  claim not filing.deadline.is_before(filing.today)
+}
+
+pub proof fn a_filing_is_never_early(
+  filing: Filing,
+  condition: Condition,
+  days: Days,
+  since: Date,
+) {
+  require filing.code.conditions.has(condition), condition.must == :wait_full_days(days)
+  require filing.facts.answers.get(condition.question) == :date(since)
+
+  // Today isn't the date that was given, or one of the days of the wait, or any day before them.
+  claim every waited in 0..=days { epoch_day(since) + waited < epoch_day(filing.today) }
+}
