@@ -88,3 +88,17 @@ fn can_test(requirement: Requirement, kind: AnswerKind) -> Bool {
     :wait_full_days(_) | :be_before_transaction => kind is :date | :date_if(_)
   }
 }
+
+// These three look up an id that came from the file, which `parse` has checked.
+pub fn Rulebook.complaint(self, id: Str) -> Text {
+  @complaints.get(id) else panic("the file has this complaint")
+}
+
+pub fn Rulebook.question(self, id: Str) -> read Question {
+  @questions.get(id) else panic("the file has this question")
+}
+
+pub fn Question.choice(self, id: Str) -> Text {
+  :menu(choices) = @answer else panic("this question is a menu")
+  choices.get(id) else panic("the menu has this choice")
+}

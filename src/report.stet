@@ -1,0 +1,137 @@
+// How an interview ends, and the words for it.
+import printf
+import time { Date }
+import ./eligibility { Refusal }
+import ./facts { Answer, Facts }
+import ./narrowing { Filing }
+import ./rulebook { Code, Condition, Rulebook }
+
+pub type Reason = none_fits | several_fit | cut_short
+
+// `facts` is none if the interview ended before the transaction was known.
+pub data Referral { reason: Reason, facts: Facts?, today: Date }
+
+pub type Outcome = filed(Filing) | referred(Referral)
+
+// The whole report. Only its own headings start a line, so nothing typed can pass for a code.
+pub fn text(book: Rulebook, outcome: Outcome, statement: Str) -> Text {
+  (facts, today): (Facts?, Date) = match outcome {
+    :filed(filing) => (filing.facts, filing.today)
+    :referred(referral) => (referral.facts, referral.today)
+  }
+
+  var lines = verdict_lines(book, outcome)
+  lines.push("Interview date: {today}")
+  if facts is some(known) {
+    lines += ["", "Facts:"]
+    for line in fact_lines(book, known, today) { lines.push("  {line}") }
+  }
+
+  lines += ["", "Statement:"]
+  if statement.is_blank() { lines.push("  (none taken)") }
+  for line in statement.trim().lines() { lines.push("  {line.replace("\t", " ")}".trim_end()) }
+
+  lines.map(line => printf.replace_control_chars(line) + "\n").join("")
+}
+
+// The code and its deadline, or else the referral and where each of the complaint's codes stands.
+pub fn verdict_lines(book: Rulebook, outcome: Outcome) -> List<Text> {
+  match outcome {
+    :filed(filing) => ["Code: {name(filing.code)}", "Filing deadline: {filing.deadline}"]
+    :referred(referral) => {
+      codes: List<Text> = if referral.facts is some(facts) {
+        book.codes.filter_map(code => standing_line(book, code, facts, referral.today))
+      } else {
+        []
+      }
+
+      ["Referral: {reason_text(referral.reason, has_codes: not codes.is_empty())}"] + codes
+    }
+  }
+}
+
+fn name(code: Code) -> Text { "{code.code} ({code.title})" }
+
+fn reason_text(reason: Reason, has_codes: Bool) -> Text {
+  match reason {
+    :none_fits if has_codes => "no code's conditions are met"
+    :none_fits => "no code covers this complaint"
+    :several_fit => "more than one code qualifies"
+    :cut_short => "the interview was cut short"
+  }
+}
+
+// Returns none for a code that belongs to other complaints.
+fn standing_line(book: Rulebook, code: Code, facts: Facts, today: Date) -> Text? {
+  deadline = eligibility.deadline(code, facts.transaction.date)
+  words: Text = match eligibility.standing(code, facts, today) {
+    :qualified => "qualifies, until {deadline}"
+    :open => "isn't ruled out, until {deadline}"
+    :refused(:other_complaint) => return none
+    :refused(:deadline_passed) => "is refused: its filing deadline was {deadline}"
+    :refused(:amount_too_small) => "is refused: the amount must be at least {code.min_amount}"
+    :refused(:unmet(condition)) => "is refused: {unmet_text(book, condition, facts, deadline)}"
+  }
+
+  "  {name(code)} {words}"
+}
+
+fn unmet_text(book: Rulebook, condition: Condition, facts: Facts, deadline: Date) -> Text {
+  question = book.question(condition.question)
+  fact = "\"{question.fact}\""
+  match condition.must {
+    :be_yes => "{fact} must be yes"
+    :be_no => "{fact} must be no"
+    :be_one_of(ids) => "{fact} must be {ids.map(id => "\"{question.choice(id)}\"").join(" or ")}"
+    :be_before_transaction => "{fact} must be before the transaction"
+    :wait_full_days(days) => {
+      some(:date(since)) =
+        facts.answers.get(condition.question) else panic("only a date can break a wait")
+      wait = "{days.with_noun("full day", "full days")} must pass after {fact}"
+      if eligibility.end_of_wait(since, days) is some(first_day) and first_day <= deadline {
+        "{wait}. Try again from {first_day}, and by the deadline of {deadline}"
+      } else {
+        "{wait}, and by then the deadline of {deadline} will have passed"
+      }
+    }
+  }
+}
+
+// The transaction's three facts and the complaint, and then the answers in the order of asking.
+pub fn fact_lines(book: Rulebook, facts: Facts, today: Date) -> List<Text> {
+  complaint: Text = if facts.complaint is some(id) { book.complaint(id) } else { "(none listed)" }
+  var lines: List<Text> = [
+    "Transaction date: {date_text(facts.transaction.date, today)}",
+    "Amount: {facts.transaction.amount}",
+    "Merchant: {facts.transaction.merchant}",
+    "Complaint: {complaint}",
+  ]
+
+  for id, answer in facts.answers {
+    question = book.question(id)
+    words: Text = match answer {
+      :yes => "yes"
+      :no => "no"
+      :choice(choice) => question.choice(choice)
+      :date(date) => date_text(date, today)
+      :no_date => "none"
+    }
+
+    lines.push("{question.fact}: {words}")
+  }
+
+  lines
+}
+
+// The distance from today makes a mistyped year or month stand out.
+fn date_text(date: Date, today: Date) -> Text {
+  age = time.days_between(date, today)
+  days = age.abs().with_noun("day", "days")
+  if age == 0 {
+    "{date} (today)"
+  } else if age > 0 {
+    "{date} ({days} ago)"
+  } else {
+    "{date} (in {days})"
+  }
+}
