@@ -20,3 +20,8 @@
 
 ## Other rules
 - A code can still be filed on the day of its deadline.
+- "Today" is the date in the machine's time zone. A transaction can't be dated later.
+- An amount is above zero, with at most two decimal places, and has no sign, comma or currency.
+- The merchant and the statement can't be blank, and a yes-or-no question has no default.
+- Control characters are printed as U+FFFD, and the statement is indented, so that nothing typed
+  can pass for a line of the report.

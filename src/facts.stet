@@ -16,3 +16,16 @@ pub data Facts {
   complaint: Text?,  // This is none unless it's one of the complaints in the issuer's file.
   answers: Map<Text, Answer> = Map(),  // These are keyed by question, in the order of asking.
 }
+
+// Reads an amount above zero, such as 49 or 49.90. A comma could mean thousands or cents, and an
+// exponent is a slip of the finger, so both are refused.
+pub fn read_amount(typed: Str) -> Money? {
+  if not typed.bytes.all(byte => byte.is_digit() or byte == '.') { return none }
+  amount = try Money.read(typed)
+  if amount > 0 { amount } else { none }
+}
+
+pub fn read_transaction_date(typed: Str, today: Date) -> Date? {
+  date = try Date.parse(typed)
+  if date <= today { date } else { none }
+}

@@ -1,9 +1,12 @@
-// The command: reads the issuer's codes, and lists them.
+// The command: reads the issuer's codes, holds one interview and prints its report.
 must only panic explicitly
 
 import cli
 import io
 import system
+import zone
+import ./interview
+import ./report
 import ./rulebook
 
 // Interviews a cardholder, and prints the dispute's reason code or a referral.
@@ -21,7 +24,12 @@ fn main() -> u8 {
   options = cli.read<Options>("intake") catch e { return cli.report(e) }
   source = io.read_text(options.codes.path()) catch e { return report_error(2, "{e}") }
   book = rulebook.parse(source) catch e { return report_error(2, "the codes file: {e.message}") }
+  local_zone = zone.local(system.time_zone()) catch e { return report_error(2, "{e}") }
 
-  for code in book.codes { Console.print("{code.code} {code.title}") }
-  0
+  (outcome, statement) = interview.conduct(book, local_zone)
+  io.write_stdout(report.text(book, outcome, statement)) catch e {
+    return report_error(3, "the report was lost: {e}")
+  }
+
+  if outcome is :referred(referral) and referral.reason is :cut_short { 1 } else { 0 }
 }

@@ -1,12 +1,26 @@
 // These tests run the real main on a simulated machine.
-import server/scenarios { CommandResult, run_command }
+import server/scenarios { CommandResult, move_clock, run_command, start_command }
 import ./samples
 
+// Runs the scene at noon UTC on 20 March 2026.
 fn at_desk(scene: fn()) {
   codes = samples.codes_text()
   broken = codes.replace(`"C2"`, `"C1"`)
-  scenarios.run(main, autostart: false, files: [("codes", codes), ("broken", broken)], scene)
+  overlapping = codes.replace(`["in_person"]`, `["in_person", "phone"]`)
+  files: [(Str, [u8])] = [("codes", codes), ("broken", broken), ("overlapping", overlapping)]
+  scenarios.run(main, autostart: false, files: files, () => {
+    move_clock(samples.date("2026-03-20").start_of_day() + 12h - Clock.now())
+    scene()
+  })
 }
+
+const lamp = "2026-02-01\n49.90\nLamp Shop\n"
+const never_came = lamp + "1\ny\n2026-03-01\ny\n"
+const statement = "It never came.\n"
+
+fn interview_with(input: Str) -> CommandResult { run_command("codes", input: input) }
+
+fn verdict(result: CommandResult) -> Text { result.stdout.cut('\n').0 }
 
 test "a codes file that's missing or wrong stops the program" with scenarios {
   at_desk(() => {
@@ -16,5 +30,121 @@ test "a codes file that's missing or wrong stops the program" with scenarios {
       exit_code: 2,
       stderr: "intake: the codes file: code C1: it's listed twice\n",
     }
+  })
+}
+
+test "the lamp never came" with scenarios {
+  at_desk(() => {
+    result = interview_with(never_came + statement)
+    expect result.exit_code == 0
+    expect result.stderr == """
+      Transaction date (YYYY-MM-DD):
+      Amount:
+      Merchant:
+      What does the cardholder say happened?
+        1. It never came
+        2. I was charged twice, or the wrong amount
+        3. It came broken, or isn't what I ordered
+        4. I canceled it or sent it back, and I'm still charged
+        5. I didn't make this purchase
+        6. Something else
+      Number:
+      Was a delivery date promised? [y/n]
+      Promised delivery date (YYYY-MM-DD):
+      Has the cardholder contacted the merchant about it? [y/n]
+      Cardholder's statement:
+
+      """
+    expect result.stdout == """
+      Code: C1 (Goods or services not received)
+      Filing deadline: 2026-06-01
+      Interview date: 2026-03-20
+
+      Facts:
+        Transaction date: 2026-02-01 (47 days ago)
+        Amount: 49.90
+        Merchant: Lamp Shop
+        Complaint: It never came
+        Promised delivery: 2026-03-01 (19 days ago)
+        Merchant contacted: yes
+
+      Statement:
+        It never came.
+
+      """
+  })
+}
+
+table Call       | answers: Str            | expected: Str {
+  no_promise     | "1\nn\ny\n"             | "Code: C1 (Goods or services not received)"
+  just_due       | "1\ny\n2026-03-04\ny\n" | "Code: C1 (Goods or services not received)"
+  a_day_early    | "1\ny\n2026-03-05\n"    | "Referral: no code's conditions are met"
+  not_contacted  | "1\nn\nn\n"             | "Referral: no code's conditions are met"
+  charged_twice  | "2\n1\ny\n"             | "Code: P1 (Duplicate charge)"
+  paid_in_cash   | "2\n2\ny\ny\n"          | "Code: P2 (Paid by other means)"
+  subscription   | "4\n1\n2026-01-15\n"    | "Code: C3 (Canceled recurring payment)"
+  stolen_number  | "5\nn\n2\n"             | "Code: F2 (Fraud, card not present)"
+  something_else | "6\n"                   | "Referral: no code covers this complaint"
+}
+
+test "each call ends as it should" with scenarios {
+  at_desk(() => {
+    for call in Call.all {
+      result = interview_with(lamp + call.answers + statement)
+      expect verdict(result) == call.expected and result.exit_code == 0
+    }
+  })
+}
+
+test "two codes that both qualify are referred" with scenarios {
+  at_desk(() => {
+    expect run_command("overlapping", input: lamp + "5\nn\n3\n" + statement).stdout.lines()[..3]
+      == [
+        "Referral: more than one code qualifies",
+        "  F1 (Fraud, card present) qualifies, until 2026-06-01",
+        "  F2 (Fraud, card not present) qualifies, until 2026-06-01",
+      ]
+  })
+}
+
+test "an answer that won't do is asked for again" with scenarios {
+  at_desk(() => {
+    clumsy = concat([
+      "2026-03-21\n2026-02-30\n 2026-02-01 \r\n0\n49,90\n49.9\n\n",
+      [0xff, '\n'],
+      "Lamp Shop\n0\n7\n\n1\n\nmaybe\nYES\nsoon\n2026-03-01\nY\n \n" + statement,
+    ])
+
+    expect run_command("codes", input: clumsy).stdout
+      == interview_with(never_came + statement).stdout
+  })
+}
+
+test "a call that's cut short at any question is referred, with what's known" with scenarios {
+  at_desk(() => {
+    answers = (never_came + statement).lines()
+    for given in 0..answers.size {
+      result = interview_with(answers[..given].map(answer => "{answer}\n").join(""))
+      expect verdict(result) == "Referral: the interview was cut short" and result.exit_code == 1
+      expect result.stdout.contains("Merchant: Lamp Shop") == (given >= 3)
+      expect result.stdout.contains("Promised delivery: 2026-03-01") == (given >= 6)
+    }
+  })
+}
+
+test "today is the desk's own date" with scenarios {
+  at_desk(() => {
+    input = lamp + "1\ny\n2026-03-05\ny\n" + statement
+    expect verdict(run_command("TZ=NZDT-13 codes", input: input)).starts_with("Code: C1")
+    expect run_command("TZ=Nowhere/Land codes", input: input).exit_code == 2
+  })
+}
+
+test "a report that can't be written is an error" with scenarios {
+  at_desk(() => {
+    desk = start_command("codes")
+    desk.close_output()
+    desk.type_text(never_came + statement)
+    expect desk.wait_for_exit(1m) == 3
   })
 }

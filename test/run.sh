@@ -3,5 +3,11 @@
 set -eu
 codes=$(dirname "$0")/../codes.json
 
-"$PROGRAM" "$codes" > out
-grep -qx 'C1 Goods or services not received' out
+day() { python3 -c "import datetime as d; print(d.date.today() + d.timedelta($1))"; }
+
+charged=$(day -40)
+deadline=$(day 80)
+printf '%s\n' "$charged" 49.90 'Lamp Shop' 1 y "$(day -20)" y 'It never came.' |
+  "$PROGRAM" "$codes" > out 2> questions
+grep -qx 'Code: C1 (Goods or services not received)' out
+grep -qx "Filing deadline: $deadline" out

@@ -1,0 +1,13 @@
+import ./samples { date }
+
+test "an amount is exact and above zero" {
+  expect read_amount("49") == 49.00 and read_amount("49.9") == 49.90 and read_amount("0.01") == 0.01
+  expect read_amount(each("", ".", "0", "-5", "12,50", "1e3", "1.005", "1.2.3", "$5")) is none
+  expect read_amount("9".repeat(30)) is none
+}
+
+test "a transaction is on a real day, and not in the future" {
+  today = date("2026-03-20")
+  expect read_transaction_date("2026-03-20", today) == today
+  expect read_transaction_date(each("2026-03-21", "2026-02-29", "3/1/26", ""), today) is none
+}
