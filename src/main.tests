@@ -1,5 +1,8 @@
 // These tests run the real main on a simulated machine.
-import server/scenarios { CommandResult, move_clock, run_command, start_command }
+import extra/tui
+import server/scenarios {
+  CommandResult, HostProcess, becomes_true, move_clock, run_command, start_command,
+}
 import ./samples
 
 // Runs the scene at noon UTC on 20 March 2026.
@@ -146,5 +149,61 @@ test "a report that can't be written is an error" with scenarios {
     desk.close_output()
     desk.type_text(never_came + statement)
     expect desk.wait_for_exit(1m) == 3
+  })
+}
+
+fn screen(desk: HostProcess) -> Text {
+  var pane = tui.Pane.new(80, 24, 0)
+  _ = pane.push(desk.terminal_output().bytes)
+  pane.frame(0).text()
+}
+
+// Waits for the screen to show the question, and then types the keys.
+fn reply(desk: HostProcess, question: Str, keys: Str) {
+  expect becomes_true(1s, () => screen(desk).contains(question))
+  desk.type_text(keys)
+}
+
+fn start_at_terminal() -> HostProcess {
+  desk = start_command("codes", has_piped_output: true, has_terminal: true)
+  reply(desk, "Transaction date", "2026-02-01\r")
+  reply(desk, "Amount", "49.90\r")
+  reply(desk, "Merchant", "Lamp Shop\r")
+  desk
+}
+
+test "a terminal's menus give the same report as plain lines" with scenarios {
+  at_desk(() => {
+    desk = start_at_terminal()
+    reply(desk, "Something else", "\u{1b}")
+    reply(desk, "Choose one", "twice\r")
+    reply(desk, "It was also paid another way", "\u{1b}[B\r")
+    reply(desk, "have a receipt", "\ry\r")
+    reply(desk, "contacted the merchant", "y\r")
+    reply(desk, "statement", "I paid in cash.\r")
+    expect desk.wait_for_exit(1m) == 0
+    expect desk.stdout() == interview_with(lamp + "2\n2\ny\ny\nI paid in cash.\n").stdout
+  })
+}
+
+test "Ctrl-C or Ctrl-D at any kind of question refers the call" with scenarios {
+  steps = [("Something else", "never\r"), ("date promised?", "y\r"), ("Promised delivery", "")]
+  key = each("\u{3}", "\u{4}")
+  answered = each(0..3)
+  at_desk(() => {
+    desk = start_at_terminal()
+    for (question, keys) in steps[..answered] { reply(desk, question, keys) }
+    reply(desk, steps[answered].0, key)
+    expect desk.wait_for_exit(1m) == 1
+    expect desk.stdout().starts_with("Referral: the interview was cut short")
+  })
+}
+
+test "a terminal that can't draw menus gets plain lines" with scenarios {
+  at_desk(() => {
+    desk = start_command("TERM=dumb codes", has_piped_output: true, has_terminal: true)
+    desk.type_text(never_came + statement)
+    expect desk.wait_for_exit(1m) == 0
+    expect desk.stdout().starts_with("Code: C1")
   })
 }
