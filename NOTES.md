@@ -16,7 +16,7 @@
 4. The filing deadline is the transaction date plus the code's window in calendar days, and a code
    whose deadline has passed is refused.
 5. A cardholder who qualifies for just one code is offered that code.
-6. Nobody is asked a question twice, or one that no remaining code depends on.
+6. No question is asked that no remaining code depends on, and none twice, except to correct it.
 
 ## Other rules
 - A code can still be filed on the day of its deadline.
@@ -25,3 +25,6 @@
 - The merchant and the statement can't be blank, and a yes-or-no question has no default.
 - Control characters are printed as U+FFFD, and the statement is indented, so that nothing typed
   can pass for a line of the report.
+- If midnight passes during a call, the codes are checked again for the new day before it can finish.
+- After a correction, the report lists only the answers that the corrected interview would have
+  asked for.

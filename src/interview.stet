@@ -4,11 +4,19 @@ import zone { Zone }
 import ./ask
 import ./facts { Answer, Facts, Transaction, read_amount, read_transaction_date }
 import ./narrowing
-import ./report { Outcome, Referral }
+import ./report { Outcome, Reason, Referral }
 import ./rulebook { Question, Rulebook }
 
 // What has been taken down so far, which is reported even if the call is cut short.
-type Interview { book: read Rulebook, zone: read Zone, facts: Facts? = none, statement: Text = "" }
+type Interview {
+  book: read Rulebook,
+  zone: read Zone,
+  facts: Facts? = none,
+  heard: Map<Text, Answer> = Map(),  // Every answer, even one that a correction has made needless.
+  statement: Text = "",
+}
+
+type Action = finish | correct | refer
 
 // Holds the interview, and returns its outcome and the cardholder's statement.
 pub fn conduct(book: Rulebook, zone: Zone) -> (Outcome, Text) {
@@ -32,19 +40,78 @@ fn Interview.run(edit self) -> Outcome {
   @facts = Facts { transaction, complaint: none }
   edit facts = @facts else panic("they were just set")
   facts.complaint = ask_complaint(@book)
-  outcome = follow_up(@book, edit facts, today_in(@zone))
+  _ = follow_up(@book, @zone, edit facts, edit @heard)
   @statement = ask.words("Cardholder's statement")
-  outcome
+
+  loop {
+    outcome = follow_up(@book, @zone, edit facts, edit @heard)
+    match review(@book, outcome) {
+      // A deadline can pass, or a wait can end, while the menu is open.
+      :finish => {
+        if today_in(@zone) == outcome.today() { return outcome }
+        ask.say("The date has changed, so the codes are being checked again.")
+      }
+      :correct => correct(@book, @zone, edit facts, edit @heard)
+      :refer => {
+        reason = Reason.by_interviewer(ask.words("Reason for the referral"))
+        return :referred(Referral { reason, facts, today: today_in(@zone) })
+      }
+    }
+  }
 }
 
-// Asks questions until the outcome is settled.
-fn follow_up(book: Rulebook, edit facts: Facts, today: Date) -> Outcome {
+// Asks questions until the outcome is settled. It starts from the first question each time, and
+// reuses what has been heard, so that `facts` ends up with just the answers that matter now.
+fn follow_up(
+  book: Rulebook,
+  zone: Zone,
+  edit facts: Facts,
+  edit heard: Map<Text, Answer>,
+) -> Outcome {
+  facts.answers = Map()
   loop {
+    today = today_in(zone)
     match narrowing.next_step(book.codes, facts, today) {
-      :ask(id) => facts.answers[id] = ask_question(book.question(id))
+      :ask(id) => {
+        if not heard.has(id) { heard[id] = ask_question(book.question(id)) }
+        facts.answers[id] = heard[id]
+      }
       :offer(filing) => return :filed(filing)
       :several_fit => return :referred(Referral { reason: :several_fit, facts, today })
       :none_fits => return :referred(Referral { reason: :none_fits, facts, today })
+    }
+  }
+}
+
+fn review(book: Rulebook, outcome: Outcome) -> Action {
+  ask.say("")
+  for line in report.verdict_lines(book, outcome) { ask.say(line) }
+
+  finish: Text = match outcome {
+    :filed(filing) => "Finish with code {filing.code.code}"
+    :referred(_) => "Finish with this referral"
+  }
+
+  actions: [(Action, Text)] = [
+    (:finish, finish),
+    (:correct, "Review or correct the facts"),
+    (:refer, "Refer for another reason"),
+  ]
+
+  actions[ask.menu("What next?", actions.map(action => action.1))].0
+}
+
+fn correct(book: Rulebook, zone: Zone, edit facts: Facts, edit heard: Map<Text, Answer>) {
+  lines = report.fact_lines(book, facts, today_in(zone))
+  match ask.menu("Which is wrong?", ["Nothing, go back"] + lines) {
+    0 => {}
+    1 => facts.transaction.date = ask_date(zone)
+    2 => facts.transaction.amount = ask_amount()
+    3 => facts.transaction.merchant = ask_merchant()
+    4 => facts.complaint = ask_complaint(book)
+    position => {
+      id = facts.answers.keys()[position - 5]
+      heard[id] = ask_question(book.question(id))
     }
   }
 }

@@ -20,6 +20,7 @@ fn at_desk(scene: fn()) {
 const lamp = "2026-02-01\n49.90\nLamp Shop\n"
 const never_came = lamp + "1\ny\n2026-03-01\ny\n"
 const statement = "It never came.\n"
+const finish = "1\n"
 
 fn interview_with(input: Str) -> CommandResult { run_command("codes", input: input) }
 
@@ -38,7 +39,7 @@ test "a codes file that's missing or wrong stops the program" with scenarios {
 
 test "the lamp never came" with scenarios {
   at_desk(() => {
-    result = interview_with(never_came + statement)
+    result = interview_with(never_came + statement + finish)
     expect result.exit_code == 0
     expect result.stderr == """
       Transaction date (YYYY-MM-DD):
@@ -56,6 +57,14 @@ test "the lamp never came" with scenarios {
       Promised delivery date (YYYY-MM-DD):
       Has the cardholder contacted the merchant about it? [y/n]
       Cardholder's statement:
+
+      Code: C1 (Goods or services not received)
+      Filing deadline: 2026-06-01
+      What next?
+        1. Finish with code C1
+        2. Review or correct the facts
+        3. Refer for another reason
+      Number:
 
       """
     expect result.stdout == """
@@ -93,7 +102,7 @@ table Call       | answers: Str            | expected: Str {
 test "each call ends as it should" with scenarios {
   at_desk(() => {
     for call in Call.all {
-      result = interview_with(lamp + call.answers + statement)
+      result = interview_with(lamp + call.answers + statement + finish)
       expect verdict(result) == call.expected and result.exit_code == 0
     }
   })
@@ -101,7 +110,8 @@ test "each call ends as it should" with scenarios {
 
 test "two codes that both qualify are referred" with scenarios {
   at_desk(() => {
-    expect run_command("overlapping", input: lamp + "5\nn\n3\n" + statement).stdout.lines()[..3]
+    expect run_command("overlapping", input: lamp + "5\nn\n3\n" + statement + finish).stdout
+        .lines()[..3]
       == [
         "Referral: more than one code qualifies",
         "  F1 (Fraud, card present) qualifies, until 2026-06-01",
@@ -115,17 +125,17 @@ test "an answer that won't do is asked for again" with scenarios {
     clumsy = concat([
       "2026-03-21\n2026-02-30\n 2026-02-01 \r\n0\n49,90\n49.9\n\n",
       [0xff, '\n'],
-      "Lamp Shop\n0\n7\n\n1\n\nmaybe\nYES\nsoon\n2026-03-01\nY\n \n" + statement,
+      "Lamp Shop\n0\n7\n\n1\n\nmaybe\nYES\nsoon\n2026-03-01\nY\n \n" + statement + finish,
     ])
 
     expect run_command("codes", input: clumsy).stdout
-      == interview_with(never_came + statement).stdout
+      == interview_with(never_came + statement + finish).stdout
   })
 }
 
 test "a call that's cut short at any question is referred, with what's known" with scenarios {
   at_desk(() => {
-    answers = (never_came + statement).lines()
+    answers = (never_came + statement + finish).lines()
     for given in 0..answers.size {
       result = interview_with(answers[..given].map(answer => "{answer}\n").join(""))
       expect verdict(result) == "Referral: the interview was cut short" and result.exit_code == 1
@@ -137,7 +147,7 @@ test "a call that's cut short at any question is referred, with what's known" wi
 
 test "today is the desk's own date" with scenarios {
   at_desk(() => {
-    input = lamp + "1\ny\n2026-03-05\ny\n" + statement
+    input = lamp + "1\ny\n2026-03-05\ny\n" + statement + finish
     expect verdict(run_command("TZ=NZDT-13 codes", input: input)).starts_with("Code: C1")
     expect run_command("TZ=Nowhere/Land codes", input: input).exit_code == 2
   })
@@ -147,8 +157,65 @@ test "a report that can't be written is an error" with scenarios {
   at_desk(() => {
     desk = start_command("codes")
     desk.close_output()
-    desk.type_text(never_came + statement)
+    desk.type_text(never_came + statement + finish)
     expect desk.wait_for_exit(1m) == 3
+  })
+}
+
+// Gives the answers and the statement, opens the list of facts, types `fix` and finishes.
+fn corrected(answers: Str, fix: Str) -> Text {
+  result = interview_with(answers + statement + "2\n" + fix + finish)
+  expect result.exit_code == 0
+  result.stdout
+}
+
+fn straight(answers: Str) -> Text { interview_with(answers + statement + finish).stdout }
+
+test "a corrected call ends as if the right answer had been given at first" with scenarios {
+  at_desk(() => {
+    right = straight(never_came)
+    expect corrected(never_came, "1\n") == right
+    expect corrected(never_came.replace("02-01", "02-11"), "2\n2026-02-01\n") == right
+    expect corrected(never_came.replace("49.90", "4.99"), "3\n49.90\n") == right
+    expect corrected(never_came.replace("Lamp", "Lamb"), "4\nLamp Shop\n") == right
+
+    // A question that now matters is asked, and one that was answered already isn't.
+    expect corrected(lamp + "1\ny\n2026-03-10\n", "6\ny\n2026-03-01\ny\n") == right
+    expect corrected(lamp + "3\ny\nn\n", "5\n1\ny\n2026-03-01\n") == right
+  })
+}
+
+test "a correction can take a code away, with the facts that no longer matter" with scenarios {
+  at_desk(() => {
+    too_early = corrected(never_came, "6\ny\n2026-03-10\n")
+    expect too_early == straight(lamp + "1\ny\n2026-03-10\n") and too_early.starts_with("Referral")
+    expect corrected(never_came, "2\n2025-02-01\n").contains("its filing deadline was 2025-06-01")
+  })
+}
+
+test "the interviewer can refer a call that has a code" with scenarios {
+  at_desk(() => {
+    result = interview_with(never_came + statement + "3\nSounds coached\n")
+    expect result.exit_code == 0
+    expect result.stdout.lines()[..2] == [
+      "Referral: the interviewer's decision: Sounds coached",
+      "  C1 (Goods or services not received) qualifies, until 2026-06-01",
+    ]
+  })
+}
+
+test "a deadline that passes at midnight during the call takes the code away" with scenarios {
+  at_desk(() => {
+    desk = start_command("codes")
+    desk.type_text("2025-11-20\n49.90\nLamp Shop\n1\nn\ny\n" + statement)
+    expect becomes_true(1s, () => desk.stderr().contains("Finish with code C1"))
+    move_clock(12h)
+    desk.type_text(finish + finish)
+    expect desk.wait_for_exit(1m) == 0
+    expect desk.stdout().lines()[..2] == [
+      "Referral: no code's conditions are met",
+      "  C1 (Goods or services not received) is refused: its filing deadline was 2026-03-20",
+    ]
   })
 }
 
@@ -181,8 +248,9 @@ test "a terminal's menus give the same report as plain lines" with scenarios {
     reply(desk, "have a receipt", "\ry\r")
     reply(desk, "contacted the merchant", "y\r")
     reply(desk, "statement", "I paid in cash.\r")
+    reply(desk, "Finish with code P2", "\r")
     expect desk.wait_for_exit(1m) == 0
-    expect desk.stdout() == interview_with(lamp + "2\n2\ny\ny\nI paid in cash.\n").stdout
+    expect desk.stdout() == interview_with(lamp + "2\n2\ny\ny\nI paid in cash.\n" + finish).stdout
   })
 }
 
@@ -202,7 +270,7 @@ test "Ctrl-C or Ctrl-D at any kind of question refers the call" with scenarios {
 test "a terminal that can't draw menus gets plain lines" with scenarios {
   at_desk(() => {
     desk = start_command("TERM=dumb codes", has_piped_output: true, has_terminal: true)
-    desk.type_text(never_came + statement)
+    desk.type_text(never_came + statement + finish)
     expect desk.wait_for_exit(1m) == 0
     expect desk.stdout().starts_with("Code: C1")
   })

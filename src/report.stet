@@ -6,25 +6,35 @@ import ./facts { Answer, Facts }
 import ./narrowing { Filing }
 import ./rulebook { Code, Condition, Rulebook }
 
-pub type Reason = none_fits | several_fit | cut_short
+pub type Reason = none_fits | several_fit | by_interviewer(Text) | cut_short
 
 // `facts` is none if the interview ended before the transaction was known.
 pub data Referral { reason: Reason, facts: Facts?, today: Date }
 
 pub type Outcome = filed(Filing) | referred(Referral)
 
+// The day for which the outcome was decided.
+pub fn Outcome.today(self) -> Date {
+  match self {
+    :filed(filing) => filing.today
+    :referred(referral) => referral.today
+  }
+}
+
+fn Outcome.facts(self) -> Facts? {
+  match self {
+    :filed(filing) => filing.facts
+    :referred(referral) => referral.facts
+  }
+}
+
 // The whole report. Only its own headings start a line, so nothing typed can pass for a code.
 pub fn text(book: Rulebook, outcome: Outcome, statement: Str) -> Text {
-  (facts, today): (Facts?, Date) = match outcome {
-    :filed(filing) => (filing.facts, filing.today)
-    :referred(referral) => (referral.facts, referral.today)
-  }
-
   var lines = verdict_lines(book, outcome)
-  lines.push("Interview date: {today}")
-  if facts is some(known) {
+  lines.push("Interview date: {outcome.today()}")
+  if outcome.facts() is some(facts) {
     lines += ["", "Facts:"]
-    for line in fact_lines(book, known, today) { lines.push("  {line}") }
+    for line in fact_lines(book, facts, outcome.today()) { lines.push("  {line}") }
   }
 
   lines += ["", "Statement:"]
@@ -57,6 +67,7 @@ fn reason_text(reason: Reason, has_codes: Bool) -> Text {
     :none_fits if has_codes => "no code's conditions are met"
     :none_fits => "no code covers this complaint"
     :several_fit => "more than one code qualifies"
+    :by_interviewer(why) => "the interviewer's decision: {why}"
     :cut_short => "the interview was cut short"
   }
 }
