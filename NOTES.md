@@ -28,3 +28,5 @@
 - If midnight passes during a call, the codes are checked again for the new day before it can finish.
 - After a correction, the report lists only the answers that the corrected interview would have
   asked for.
+- If the editor fails or saves a blank statement, the statement stays as it was. With no editor set,
+  the interviewer can type it again.

@@ -6,6 +6,7 @@ import ./facts { Answer, Facts, Transaction, read_amount, read_transaction_date 
 import ./narrowing
 import ./report { Outcome, Reason, Referral }
 import ./rulebook { Question, Rulebook }
+import ./statement
 
 // What has been taken down so far, which is reported even if the call is cut short.
 type Interview {
@@ -16,7 +17,7 @@ type Interview {
   statement: Text = "",
 }
 
-type Action = finish | correct | refer
+type Action = finish | correct | polish | refer
 
 // Holds the interview, and returns its outcome and the cardholder's statement.
 pub fn conduct(book: Rulebook, zone: Zone) -> (Outcome, Text) {
@@ -41,7 +42,7 @@ fn Interview.run(edit self) -> Outcome {
   edit facts = @facts else panic("they were just set")
   facts.complaint = ask_complaint(@book)
   _ = follow_up(@book, @zone, edit facts, edit @heard)
-  @statement = ask.words("Cardholder's statement")
+  @statement = statement.take_down()
 
   loop {
     outcome = follow_up(@book, @zone, edit facts, edit @heard)
@@ -52,6 +53,7 @@ fn Interview.run(edit self) -> Outcome {
         ask.say("The date has changed, so the codes are being checked again.")
       }
       :correct => correct(@book, @zone, edit facts, edit @heard)
+      :polish => @statement = statement.polish(@statement)
       :refer => {
         reason = Reason.by_interviewer(ask.words("Reason for the referral"))
         return :referred(Referral { reason, facts, today: today_in(@zone) })
@@ -95,6 +97,7 @@ fn review(book: Rulebook, outcome: Outcome) -> Action {
   actions: [(Action, Text)] = [
     (:finish, finish),
     (:correct, "Review or correct the facts"),
+    (:polish, "Polish the statement in your editor"),
     (:refer, "Refer for another reason"),
   ]
 

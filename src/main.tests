@@ -63,7 +63,8 @@ test "the lamp never came" with scenarios {
       What next?
         1. Finish with code C1
         2. Review or correct the facts
-        3. Refer for another reason
+        3. Polish the statement in your editor
+        4. Refer for another reason
       Number:
 
       """
@@ -195,7 +196,7 @@ test "a correction can take a code away, with the facts that no longer matter" w
 
 test "the interviewer can refer a call that has a code" with scenarios {
   at_desk(() => {
-    result = interview_with(never_came + statement + "3\nSounds coached\n")
+    result = interview_with(never_came + statement + "4\nSounds coached\n")
     expect result.exit_code == 0
     expect result.stdout.lines()[..2] == [
       "Referral: the interviewer's decision: Sounds coached",
@@ -216,6 +217,15 @@ test "a deadline that passes at midnight during the call takes the code away" wi
       "Referral: no code's conditions are met",
       "  C1 (Goods or services not received) is refused: its filing deadline was 2026-03-20",
     ]
+  })
+}
+
+test "with no editor, the statement can be kept or typed again" with scenarios {
+  at_desk(() => {
+    polish = never_came + statement + "3\n"
+    expect interview_with(polish + "n\n" + finish).stdout == straight(never_came)
+    expect interview_with(polish + "y\nNo lamp.\n" + finish).stdout
+      .ends_with("Statement:\n  No lamp.\n")
   })
 }
 

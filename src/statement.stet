@@ -1,0 +1,39 @@
+// Taking down the cardholder's statement, and polishing it.
+import io
+import terminal
+import unicode
+import user
+import ./ask
+
+pub fn take_down() -> Text { ask.words("Cardholder's statement") }
+
+// Returns the polished statement, or the same one if the editing goes wrong.
+pub fn polish(statement: Str) -> Text {
+  edited = open_editor(statement) catch e { return keep(statement, "The editor failed: {e}.") }
+  match edited {
+    :saved(text) if unicode.trim(text).is_empty() => keep(statement, "A statement can't be blank.")
+    :saved(text) => unicode.trim(text)
+    :failed(_) => keep(statement, "The editor failed.")
+    :draft_left(draft, _) => keep(statement, "The editor failed, and your draft is in {draft}.")
+    :no_editor => {
+      ask.say("No editor is set in VISUAL or EDITOR.")
+      if ask.yes_or_no("Type the statement again here?") { take_down() } else { statement }
+    }
+  }
+}
+
+fn keep(statement: Str, why: Str) -> Text {
+  ask.say("{why} The statement is unchanged.")
+  statement
+}
+
+// The editor has to draw on the terminal, even when the report is going to a file.
+fn open_editor(statement: Str) -> user.EditResult {
+  terminal.take_over_output(() => run_editor(statement)) catch terminal.NoTerminal(_) {
+    run_editor(statement)
+  }
+}
+
+fn run_editor(statement: Str) -> user.EditResult {
+  user.any_editor("{statement}\n", io.temp_folder(), ".txt")
+}
