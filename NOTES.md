@@ -30,3 +30,4 @@
   asked for.
 - If the editor fails or saves a blank statement, the statement stays as it was. With no editor set,
   the interviewer can type it again.
+- A date that the cardholder can't give meets no condition, so a code that needs it is refused.

@@ -15,6 +15,7 @@ spec fn satisfies(answer: Answer, must: Requirement, charged: Date, today: Date)
     :date(date) => (must is :wait_full_days(days) and full_days_between(date, today) >= days)
       or (must is :be_before_transaction and epoch_day(date) < epoch_day(charged))
     :no_date => must is :wait_full_days(_)
+    :unknown => false
   }
 }
 

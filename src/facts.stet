@@ -10,6 +10,7 @@ pub type Answer =
   | choice(Text)  // The id of one of the menu's choices.
   | date(Date)
   | no_date  // There is no such date, as when no delivery date was promised.
+  | unknown  // There is such a date, but the cardholder can't give it.
 
 pub data Facts {
   transaction: Transaction,
@@ -23,6 +24,10 @@ pub fn read_amount(typed: Str) -> Money? {
   if not typed.bytes.all(byte => byte.is_digit() or byte == '.') { return none }
   amount = try Money.read(typed)
   if amount > 0 { amount } else { none }
+}
+
+pub fn read_date_answer(typed: Str) -> Answer? {
+  if typed == "?" { :unknown } else { :date(try Date.parse(typed)) }
 }
 
 pub fn read_transaction_date(typed: Str, today: Date) -> Date? {

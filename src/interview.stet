@@ -2,7 +2,7 @@
 import time { Date }
 import zone { Zone }
 import ./ask
-import ./facts { Answer, Facts, Transaction, read_amount, read_transaction_date }
+import ./facts { Answer, Facts, Transaction, read_amount, read_date_answer, read_transaction_date }
 import ./narrowing
 import ./report { Outcome, Reason, Referral }
 import ./rulebook { Question, Rulebook }
@@ -151,7 +151,6 @@ fn ask_question(question: Question) -> Answer {
 }
 
 fn ask_any_date(question: Str) -> Answer {
-  :date(ask.value("{question} (YYYY-MM-DD)", "Give a date such as 2027-03-01.", typed => {
-    Date.parse(typed)
-  }))
+  hint = "Give a date such as 2027-03-01, or ? if the cardholder doesn't know it."
+  ask.value("{question} (YYYY-MM-DD or ?)", hint, read_date_answer)
 }

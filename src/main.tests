@@ -54,7 +54,7 @@ test "the lamp never came" with scenarios {
         6. Something else
       Number:
       Was a delivery date promised? [y/n]
-      Promised delivery date (YYYY-MM-DD):
+      Promised delivery date (YYYY-MM-DD or ?):
       Has the cardholder contacted the merchant about it? [y/n]
       Cardholder's statement:
 
@@ -106,6 +106,15 @@ test "each call ends as it should" with scenarios {
       result = interview_with(lamp + call.answers + statement + finish)
       expect verdict(result) == call.expected and result.exit_code == 0
     }
+  })
+}
+
+test "a promised date that the cardholder can't recall doesn't skip the wait" with scenarios {
+  at_desk(() => {
+    printed = straight(lamp + "1\ny\n?\n")
+    expect printed.starts_with("Referral: no code's conditions are met")
+    expect printed.contains(`"Promised delivery" must be known, by the deadline of 2026-06-01`)
+    expect printed.contains("Promised delivery: not known")
   })
 }
 

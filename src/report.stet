@@ -90,6 +90,10 @@ fn standing_line(book: Rulebook, code: Code, facts: Facts, today: Date) -> Text?
 fn unmet_text(book: Rulebook, condition: Condition, facts: Facts, deadline: Date) -> Text {
   question = book.question(condition.question)
   fact = "\"{question.fact}\""
+  if facts.answers.get(condition.question) is some(:unknown) {
+    return "{fact} must be known, by the deadline of {deadline}"
+  }
+
   match condition.must {
     :be_yes => "{fact} must be yes"
     :be_no => "{fact} must be no"
@@ -126,6 +130,7 @@ pub fn fact_lines(book: Rulebook, facts: Facts, today: Date) -> List<Text> {
       :choice(choice) => question.choice(choice)
       :date(date) => date_text(date, today)
       :no_date => "none"
+      :unknown => "not known"
     }
 
     lines.push("{question.fact}: {words}")
