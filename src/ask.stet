@@ -8,7 +8,7 @@ import terminal
 import unicode
 import extra/prompt
 
-// No answer will come, because of Ctrl-C or the end of the input.
+// No answer will come, because of Ctrl-C, a signal or the end of the input.
 pub data Ended {}
 
 pub fn say(message: Str) { io.print_error(printf.replace_control_chars(message)) }

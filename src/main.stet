@@ -3,6 +3,7 @@ must only panic explicitly
 
 import cli
 import io
+import sockets
 import system
 import zone
 import ./interview
@@ -20,16 +21,25 @@ fn report_error(exit_code: u8, message: Str) -> u8 {
   io.report(exit_code, "intake: {system.unquoted_line(message)}")
 }
 
+fn take_call(book: rulebook.Rulebook, local_zone: zone.Zone) -> u8 {
+  (outcome, statement) = interview.conduct(book, local_zone)
+  as_cleanup(() => io.write_stdout(report.text(book, outcome, statement))) catch e {
+    return report_error(3, "the report was lost: {e}")
+  }
+
+  if outcome is :referred(referral) and referral.reason is :cut_short { 1 } else { 0 }
+}
+
 fn main() -> u8 {
   options = cli.read<Options>("intake") catch e { return cli.report(e) }
   source = io.read_text(options.codes.path()) catch e { return report_error(2, "{e}") }
   book = rulebook.parse(source) catch e { return report_error(2, "the codes file: {e.message}") }
   local_zone = zone.local(system.time_zone()) catch e { return report_error(2, "{e}") }
 
-  (outcome, statement) = interview.conduct(book, local_zone)
-  io.write_stdout(report.text(book, outcome, statement)) catch e {
-    return report_error(3, "the report was lost: {e}")
-  }
+  // A signal only cancels the open question, so that the call still ends with a referral.
+  (exit_code, received) =
+    sockets.until_signal([:int, :term, :hup], 5s, () => { take_call(book, local_zone) })
 
-  if outcome is :referred(referral) and referral.reason is :cut_short { 1 } else { 0 }
+  if received is some(signal) { Signals.exit_with_signal(signal) }
+  exit_code
 }

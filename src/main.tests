@@ -1,8 +1,9 @@
 // These tests run the real main on a simulated machine.
 import extra/tui
 import server/scenarios {
-  CommandResult, HostProcess, becomes_true, move_clock, run_command, start_command,
+  CommandResult, HostProcess, becomes_true, move_clock, run_command, start_command, wait,
 }
+import unix
 import ./samples
 
 // Runs the scene at noon UTC on 20 March 2026.
@@ -292,5 +293,19 @@ test "a terminal that can't draw menus gets plain lines" with scenarios {
     desk.type_text(never_came + statement + finish)
     expect desk.wait_for_exit(1m) == 0
     expect desk.stdout().starts_with("Code: C1")
+  })
+}
+
+test "a signal refers the call, and then ends the program" with scenarios {
+  signal = each(unix.SignalKind.int, unix.SignalKind.term, unix.SignalKind.hup)
+  has_menus = each(true, false)
+  at_desk(() => {
+    desk = if has_menus { start_at_terminal() } else { start_command("codes") }
+    if not has_menus { desk.type_text(lamp) }
+    wait(1s)
+    desk.signal(signal)
+    expect desk.wait_for_exit(1s) == Int(signal.exit_code())
+    expect desk.stdout().starts_with("Referral: the interview was cut short")
+    expect desk.stdout().contains("Merchant: Lamp Shop")
   })
 }
