@@ -1,0 +1,40 @@
+#!/usr/bin/env python3
+# Runs a call far larger than any real one: 1,000 codes for one complaint, of which only the last
+# qualifies, after 1,000 questions, and with a statement of 100 KB.
+import datetime
+import json
+import os
+import subprocess
+
+count = 1000
+with open("codes.json", "w") as file:
+    json.dump({
+        "complaints": {"any": "Anything"},
+        "questions": {
+            f"q{n}": {"ask": f"Is it {n}?", "fact": f"Is {n}", "answer": "yes_no"}
+            for n in range(count)
+        },
+        "codes": [
+            {
+                "code": f"K{n}",
+                "title": "Large",
+                "complaints": ["any"],
+                "window_days": 36500,
+                "conditions": [{"question": f"q{n}", "must": "be_yes"}],
+            }
+            for n in range(count)
+        ],
+    }, file)
+
+today = datetime.date.today()
+statement = "x" * 100_000
+answers = [str(today), "5", "Shop", "1"] + ["n"] * (count - 1) + ["y", statement, "1"]
+report = subprocess.run(
+    [os.environ["PROGRAM"], "codes.json"],
+    input="\n".join(answers), capture_output=True, text=True, check=True, timeout=60,
+).stdout.splitlines()
+
+deadline = today + datetime.timedelta(36500)
+assert report[:2] == [f"Code: K{count - 1} (Large)", f"Filing deadline: {deadline}"], report[:2]
+assert sum(line.startswith("  Is ") for line in report) == count
+assert report[-1] == "  " + statement
