@@ -1,3 +1,76 @@
 # Dispute intake interview
 
-A call-desk console that narrows a cardholder's complaint to one reason code. SPEC.md describes it.
+A console for a card issuer's call desk. It takes down the transaction, offers a menu of
+complaints, and asks the follow-up questions that the remaining reason codes depend on. It ends by
+printing one code with its filing deadline, or else a referral that says why, followed by the facts
+and the cardholder's statement.
+
+## Running it
+
+    stet build -o tmp/intake
+    tmp/intake codes.json
+
+Questions go to standard error and the report to standard output, so `> report.txt` saves just the
+report. On a terminal, choose from a menu with the arrow keys or by typing a few letters. Before
+finishing, you can correct any fact, polish the statement in the editor that VISUAL or EDITOR names,
+or refer the call yourself. Ctrl-C ends the call with a referral that has what's known so far.
+
+Without a terminal, it reads one answer a line, and the menus are numbered:
+
+    printf '%s\n' "$(date +%F)" 49.90 'Lamp Shop' 2 1 y 'I was charged twice.' 1 |
+      tmp/intake codes.json 2> /dev/null
+
+On 7 January 2027, that prints:
+
+    Code: P1 (Duplicate charge)
+    Filing deadline: 2027-04-07
+    Interview date: 2027-01-07
+
+    Facts:
+      Transaction date: 2027-01-07 (today)
+      Amount: 49.90
+      Merchant: Lamp Shop
+      Complaint: I was charged twice, or the wrong amount
+      Error in the charge: It is on this card twice
+      One purchase: yes
+
+    Statement:
+      I was charged twice.
+
+It exits with 0 after a code or a referral, 1 if the call was cut short, 2 if it couldn't start, and
+3 if the report couldn't be written.
+
+## The codes file
+
+codes.json is a made-up sample, and not any card network's rules. The file has three parts, and a
+mistake in any of them stops the program before the first question.
+
+- `complaints` is the first menu, as ids and their wording. "Something else" is added to it.
+- `questions` gives each follow-up its wording (`ask`), its name in the report (`fact`) and its kind
+  of `answer`.
+- `codes` gives each code its `code`, `title`, the `complaints` that it covers, `window_days`, an
+  optional `min_amount` and its `conditions`. A condition names a `question` and what the answer
+  `must` do. All of them have to hold, and they're asked about in the order written.
+
+| `answer` | `must` |
+|-|-|
+| `"yes_no"` | `"be_yes"` or `"be_no"` |
+| `{"menu": {"id": "Wording"}}` | `{"be_one_of": ["id"]}` |
+| `"date"` | `{"wait_full_days": 15}` or `"be_before_transaction"` |
+| `{"date_if": "Was there one?"}` | The same. If there's no such date, there's nothing to wait for, and it isn't before the transaction |
+
+A window or a wait is from 0 to 36,500 days.
+
+## What's proved, and what's tested
+
+These are proved for any codes, any answers and any date of the call:
+- A code is offered only if it covers the complaint, the amount is enough, and each of its
+  conditions has been answered and holds. That includes the full days of a wait.
+- Its filing deadline is the transaction date plus its window in calendar days, and hasn't passed.
+- A code is offered exactly when it qualifies and every other one is ruled out. "No code" is the
+  verdict exactly when all are ruled out, and "more than one" exactly when two qualify.
+- A follow-up is chosen only if it's unanswered, and a code that isn't ruled out depends on it.
+
+The rest is only tested: reading the codes file and what's typed, finding today's date (also past
+midnight), corrections, the editor, the report's wording, and that an interrupted call still prints
+a referral. The sample's codes, with their fifteen days, are compared with a separate plain model.
