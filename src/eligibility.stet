@@ -53,7 +53,6 @@ pub type Standing =
 pub fn deadline(code: Code, charged: Date) -> Date {
   claim epoch_day(result) == epoch_day(charged) + code.window_days
 
-  proof time.date_round_trip_from_day(epoch_day(charged) + code.window_days)
   charged.plus_days(code.window_days) else panic("no transaction is dated after the year 9898")
 }
 
@@ -61,7 +60,6 @@ pub fn deadline(code: Code, charged: Date) -> Date {
 pub fn end_of_wait(since: Date, days: rulebook.Days) -> Date? {
   claim if result is some(first_day) { full_days_between(since, first_day) == days }
 
-  proof time.date_round_trip_from_day(epoch_day(since) + days + 1)
   since.plus_days(days + 1)
 }
 

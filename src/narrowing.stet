@@ -60,6 +60,7 @@ pub fn next_step(codes: [Code], facts: Facts, today: Date) -> Step {
       if qualifies(codes[k], facts, today) { fit == k }
     }
 
+    // An open code is still possible but lacks an answer, so there is a question to ask for it.
     invariant if first_open is some(at) {
       at < i and is_possible(codes[at], facts, today) and not qualifies(codes[at], facts, today)
     }
