@@ -69,6 +69,9 @@ These are proved for any codes, any answers and any date of the call:
 - Its filing deadline is the transaction date plus its window in calendar days, and hasn't passed.
 - A code is offered exactly when it qualifies and every other one is ruled out. "No code" is the
   verdict exactly when all are ruled out, and "more than one" exactly when two qualify.
+- The reason chosen for a refusal is true: another complaint, a passed deadline, too small an amount,
+  or one of the code's own conditions. The day on which a wait is said to end is the first on which
+  it's over, and there is such a day unless it's after the year 9999.
 - A follow-up is chosen only if it's unanswered, and a code that isn't ruled out depends on it.
 
 The rest is only tested: reading the codes file and what's typed, finding today's date (also past

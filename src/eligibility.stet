@@ -44,6 +44,23 @@ pub spec fn qualifies(code: Code, facts: Facts, today: Date) -> Bool {
 
 pub type Refusal = other_complaint | deadline_passed | amount_too_small | unmet(Condition)
 
+// Each reason is stated from the cardholder's side, who will be told it.
+spec fn is_true_of(refusal: Refusal, code: Code, facts: Facts, today: Date) -> Bool {
+  is_covered = facts.complaint is some(complaint) and code.complaints.has(complaint)
+  age = epoch_day(today) - epoch_day(facts.transaction.date)
+  match refusal {
+    :other_complaint => not is_covered
+    :deadline_passed => is_covered and age > code.window_days
+    :amount_too_small => is_covered and facts.transaction.amount < code.min_amount
+    // The words for an unmet condition invite another try, so nothing final may stand in the way.
+    :unmet(condition) => is_covered
+      and age <= code.window_days
+      and facts.transaction.amount >= code.min_amount
+      and code.conditions.has(condition)
+      and is_broken(condition, facts, today)
+  }
+}
+
 pub type Standing =
   | qualified
   | open  // Some of its questions haven't been answered.
@@ -59,8 +76,22 @@ pub fn deadline(code: Code, charged: Date) -> Date {
 // The first day on which `days` full days have passed, or none if that's after the year 9999.
 pub fn end_of_wait(since: Date, days: rulebook.Days) -> Date? {
   claim if result is some(first_day) { full_days_between(since, first_day) == days }
+  claim (result is none)
+    == (full_days_between(since, Date { year: 9999, month: 12, day: 31 }) < days)
 
   since.plus_days(days + 1)
+}
+
+// A cardholder who is told when to try again isn't turned away by the same wait on that day or any
+// later one, and couldn't have come sooner.
+pub proof fn a_wait_ends_on_the_day_given(
+  since: Date,
+  days: rulebook.Days,
+  charged: Date,
+  day: Date,
+) {
+  claim satisfies(:date(since), :wait_full_days(days), charged, day)
+    == (end_of_wait(since, days) is some(first_day) and not day.is_before(first_day))
 }
 
 fn accepts(must: Requirement, answer: Answer, charged: Date, today: Date) -> Bool {
@@ -79,7 +110,7 @@ fn accepts(must: Requirement, answer: Answer, charged: Date, today: Date) -> Boo
 pub fn standing(code: Code, facts: Facts, today: Date) -> Standing {
   claim (result is :qualified) == qualifies(code, facts, today)
   claim (result is :refused(_)) == not is_possible(code, facts, today)
-  claim if result is :refused(:unmet(condition)) { is_broken(condition, facts, today) }
+  claim if result is :refused(refusal) { is_true_of(refusal, code, facts, today) }
 
   charged = facts.transaction.date
   complaint = facts.complaint else return :refused(:other_complaint)

@@ -64,6 +64,31 @@ test "a referral says where each of the complaint's codes stands" {
     == ["Referral: no code covers this complaint"]
 }
 
+// Returns the reason that the report gives for refusing this code.
+fn reason_against(code: Str, facts: Facts, today: Str) -> Text {
+  line = referral_lines(:none_fits, facts, today).first_where(line => line.starts_with("  {code} "))
+    else return "it isn't listed"
+  line.cut_text(" is refused: ").1 else "it isn't refused"
+}
+
+test "each kind of refusal is given its own reason" {
+  var small = lamp("not_as_described", [("merchant_contacted", :no)])
+  expect reason_against("C2", small, "2026-06-01") == `"Merchant contacted" must be yes`
+  small.transaction.amount = 9.99
+  expect reason_against("C2", small, "2026-06-01") == "the amount must be at least 10.00"
+  expect reason_against("C2", small, "2026-06-02") == "its filing deadline was 2026-06-01"
+  expect reason_against("C1", small, each("2026-06-01", "2026-06-02")) == "it isn't listed"
+
+  expect reason_against("F1", lamp("not_mine", [("card_shared", :yes)]), "2026-03-20")
+    == `"Card shared" must be no`
+  expect reason_against("F2", lamp("not_mine", [("channel", :choice("in_person"))]), "2026-03-20")
+    == `"Card used" must be "Online or in an app" or "By phone or mail"`
+
+  same_day = lamp("canceled", [("cancel_date", :date(date("2026-02-01")))])
+  expect reason_against("C3", same_day, "2026-03-20")
+    == `"Canceled on" must be before the transaction`
+}
+
 test "nothing that's typed can pass for a second verdict" (merchant: Text, statement: Text) {
   forged = "\nCode: F1\r\nReferral: none\rCode: F2\u{1b}[2J"
   var facts = late_lamp("2026-03-01")
