@@ -42,8 +42,7 @@ It exits with 0 after a code or a referral, 1 if the call was cut short, 2 if it
 
 ## The codes file
 
-codes.json is a made-up sample, and not any card network's rules. The file has three parts, and a
-mistake in any of them stops the program before the first question.
+codes.json is a made-up sample, and not any card network's rules. The file has three parts.
 
 - `complaints` is the first menu, as ids and their wording. "Something else" is added to it.
 - `questions` gives each follow-up its wording (`ask`), its name in the report (`fact`) and its kind
@@ -59,7 +58,17 @@ mistake in any of them stops the program before the first question.
 | `"date"` | `{"wait_full_days": 15}` or `"be_before_transaction"` |
 | `{"date_if": "Was there one?"}` | The same. If there's no such date, there's nothing to wait for, and it isn't before the transaction |
 
-A window or a wait is from 0 to 36,500 days.
+These mistakes stop the program before the first question:
+- A name that's unknown, missing or repeated, a value of the wrong kind, blank wording or an empty
+  menu.
+- A window or a wait outside 0 to 36,500 days, or a `min_amount` that's negative or has more than
+  two decimal places.
+- A code that's listed twice, or names a complaint, a question or a choice that the file lacks.
+- A condition that doesn't suit its question, or conditions of one code that no answer can meet
+  together, such as both yes and no.
+
+The program can't tell that a number or a wording is wrong. Codes may overlap, and a call that
+qualifies for two is referred.
 
 ## What's proved, and what's tested
 
@@ -74,6 +83,9 @@ These are proved for any codes, any answers and any date of the call:
   it's over, and there is such a day unless it's after the year 9999.
 - A follow-up is chosen only if it's unanswered, and a code that isn't ruled out depends on it.
 
-The rest is only tested: reading the codes file and what's typed, finding today's date (also past
+It's also proved that, once its JSON is read, a codes file is accepted exactly when it has none of
+the last two kinds of mistake above, and that no accepted `min_amount` is negative.
+
+The rest is only tested: reading the file's JSON and what's typed, finding today's date (also past
 midnight), corrections, the editor, the report's wording, and that an interrupted call still prints
 a referral. The sample's codes, with their fifteen days, are compared with a separate plain model.

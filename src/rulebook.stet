@@ -3,6 +3,8 @@ import json { Json }
 
 pub type Money = Decimal(2)
 
+type Minimum = Money where it >= 0, "can't be negative"
+
 // A window or a wait. The limit of a century keeps a deadline inside the calendar.
 pub type Days = Int where 0 <= it <= 36_500
 
@@ -36,7 +38,7 @@ pub data Code {
   title: Label,
   complaints: Ids,
   window_days: Days,
-  min_amount: Money = 0,
+  min_amount: Minimum = 0,
   conditions: List<Condition>,
 }
 
@@ -46,8 +48,56 @@ pub Rulebook is Json
 
 pub data InvalidFile { message: Text }
 
+spec fn suits(must: Requirement, kind: AnswerKind) -> Bool {
+  match kind {
+    :yes_no => must is :be_yes | :be_no
+    :menu(choices) => must is :be_one_of(accepted) and every id in accepted { choices.has(id) }
+    :date | :date_if(_) => must is :wait_full_days(_) | :be_before_transaction
+  }
+}
+
+// Some answer gives the code all that it needs of this question.
+spec fn has_good_answer(code: Code, id: Str, kind: AnswerKind) -> Bool {
+  match kind {
+    :yes_no => any wanted: Bool {
+      every each in code.conditions {
+        if each.question == id {
+          each.must != if wanted { :be_no } else { :be_yes }
+        }
+      }
+    }
+    :menu(choices) => any choice in choices.keys() {
+      every each in code.conditions {
+        if each.question == id and each.must is :be_one_of(accepted) { accepted.has(choice) }
+      }
+    }
+    :date | :date_if(_) => true  // A date that's early enough meets both kinds of condition.
+  }
+}
+
+spec fn is_usable(code: Code, book: Rulebook) -> Bool {
+  code.min_amount >= 0
+    and every id in code.complaints { book.complaints.has(id) }
+    and every condition in code.conditions {
+      book.questions.get(condition.question) is some(question)
+        and suits(condition.must, question.answer)
+        and has_good_answer(code, condition.question, question.answer)
+    }
+}
+
+spec fn is_sound(book: Rulebook) -> Bool {
+  every i, code in book.codes {
+    is_usable(code, book) and every earlier in 0..i { book.codes[earlier].code != code.code }
+  }
+}
+
 // Unknown names are errors, since a misspelled one would otherwise drop a rule without a word.
 pub fn parse(source: Str) -> Rulebook {
+  claim if succeeds { is_sound(result) }
+  claim if json.decode_strict<Rulebook>(source) returns written {
+    if is_sound(written) { succeeds and identical(result, written) }
+  }
+
   book = json.decode_strict<Rulebook>(source) catch e { fail InvalidFile { message: "{e}" } }
 
   var seen = Set<Text>()
@@ -60,6 +110,8 @@ pub fn parse(source: Str) -> Rulebook {
 }
 
 fn Rulebook.mistake_in(self, code: Code) -> Text? {
+  claim (result is none) == is_usable(code, self)
+
   for id in code.complaints {
     if not @complaints.has(id) { return "there's no complaint \"{id}\"" }
   }
@@ -76,9 +128,34 @@ fn Rulebook.mistake_in(self, code: Code) -> Text? {
         if not choices.has(choice) { return "\"{id}\" has no choice \"{choice}\"" }
       }
     }
+
+    if code.contradicts_itself(id, question.answer) {
+      return "no answer to \"{id}\" meets all of its conditions"
+    }
   }
 
   none
+}
+
+// Such a code could never be offered, so those who should get it would all be referred.
+fn Code.contradicts_itself(self, id: Str, kind: AnswerKind) -> Bool {
+  claim result == not has_good_answer(self, id, kind)
+
+  match kind {
+    :yes_no => @needs(id, :be_yes) and @needs(id, :be_no)
+    :menu(choices) => choices.keys().all(choice => @rules_out(id, choice))
+    :date | :date_if(_) => false
+  }
+}
+
+fn Code.needs(self, id: Str, must: Requirement) -> Bool {
+  @conditions.any(each => each.question == id and each.must == must)
+}
+
+fn Code.rules_out(self, id: Str, choice: Str) -> Bool {
+  @conditions.any(
+    each => each.question == id and each.must is :be_one_of(accepted) and not accepted.has(choice)
+  )
 }
 
 fn can_test(requirement: Requirement, kind: AnswerKind) -> Bool {

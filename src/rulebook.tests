@@ -30,6 +30,45 @@ test "a condition has to suit its question" {
     == `code F1: the condition on "card_shared" doesn't suit that kind of answer`
 }
 
+// Returns what's wrong with the sample file once F2, which needs "card_shared" to be no and
+// "channel" to be online or phone, has these conditions too.
+fn mistake_with(conditions: [(Str, Str)]) -> Text {
+  last = `["online", "phone"]}}`
+  added = conditions.map(((id, must)) => ", \{\"question\": \"{id}\", \"must\": {must}}")
+  mistake_after(last, last + added.join(""))
+}
+
+test "a code's conditions can't contradict each other" {
+  expect mistake_with([("card_shared", `"be_yes"`)])
+    == `code F2: no answer to "card_shared" meets all of its conditions`
+
+  no_channel = `code F2: no answer to "channel" meets all of its conditions`
+  expect mistake_with([("channel", `{"be_one_of": ["in_person"]}`)]) == no_channel
+
+  // Any two of these three have a choice in common.
+  expect mistake_with([
+    ("channel", `{"be_one_of": ["in_person", "online"]}`),
+    ("channel", `{"be_one_of": ["in_person", "phone"]}`),
+  ]) == no_channel
+}
+
+test "conditions that agree may share a question" {
+  expect mistake_with([
+    ("card_shared", `"be_no"`),
+    ("has_receipt", `"be_yes"`),
+    ("channel", `{"be_one_of": ["in_person", "phone"]}`),
+    ("cancel_date", `"be_before_transaction"`),
+    ("cancel_date", `{"wait_full_days": 200}`),
+  ]) == "nothing"
+}
+
+test "the smallest amount can't be negative" {
+  expect mistake_after("10.00", each("-5", "-0.01")) == `"codes[1].min_amount": can't be negative`
+  expect mistake_after("10.00", "0") == "nothing"
+  expect mistake_after("10.00", "10.005")
+    == `"codes[1].min_amount": must have at most 2 digits after the point`
+}
+
 test "a code is listed once" {
   expect mistake_after(`"C2"`, `"C1"`) == "code C1: it's listed twice"
 }
