@@ -4,6 +4,9 @@ import ./rulebook { Money }
 
 pub data Transaction { date: Date, amount: Money, merchant: Text }
 
+// What has been taken down before the complaint.
+pub data Opening { date: Date? = none, amount: Money? = none, merchant: Text? = none }
+
 pub type Answer =
   | yes
   | no

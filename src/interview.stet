@@ -2,9 +2,11 @@
 import time { Date }
 import zone { Zone }
 import ./ask
-import ./facts { Answer, Facts, Transaction, read_amount, read_date_answer, read_transaction_date }
+import ./facts {
+  Answer, Facts, Opening, Transaction, read_amount, read_date_answer, read_transaction_date,
+}
 import ./narrowing
-import ./report { Outcome, Reason, Referral }
+import ./report { Known, Outcome, Reason, Referral }
 import ./rulebook { Question, Rulebook }
 import ./statement
 
@@ -12,7 +14,7 @@ import ./statement
 type Interview {
   book: read Rulebook,
   zone: read Zone,
-  facts: Facts? = none,
+  facts: Facts,
   heard: Map<Text, Answer> = Map(),  // Every answer, even one that a correction has made needless.
   statement: Text = "",
 }
@@ -21,9 +23,14 @@ type Action = finish | correct | polish | refer
 
 // Holds the interview, and returns its outcome and the cardholder's statement.
 pub fn conduct(book: Rulebook, zone: Zone) -> (Outcome, Text) {
-  var interview = Interview { book, zone }
+  var opening = Opening {}
+  facts = open_call(book, zone, edit opening) catch ask.Ended {} {
+    return (referral(:cut_short, :opening(opening), today_in(zone)), "")
+  }
+
+  var interview = Interview { book, zone, facts }
   outcome = interview.run() catch ask.Ended {} {
-    Outcome.referred(Referral { reason: :cut_short, facts: interview.facts, today: today_in(zone) })
+    referral(:cut_short, :facts(interview.facts), today_in(zone))
   }
 
   (outcome, interview.statement)
@@ -31,32 +38,38 @@ pub fn conduct(book: Rulebook, zone: Zone) -> (Outcome, Text) {
 
 fn today_in(zone: Zone) -> Date { zone.to_local(Clock.now()).date }
 
-fn Interview.run(edit self) -> Outcome {
-  transaction = Transaction {
-    date: ask_date(@zone),
-    amount: ask_amount(),
-    merchant: ask_merchant(),
-  }
+fn referral(reason: Reason, known: Known, today: Date) -> Outcome {
+  :referred(Referral { reason, known, today })
+}
 
-  @facts = Facts { transaction, complaint: none }
-  edit facts = @facts else panic("they were just set")
-  facts.complaint = ask_complaint(@book)
-  _ = follow_up(@book, @zone, edit facts, edit @heard)
+// Asks for the transaction and the complaint. `opening` has each fact as soon as it's given.
+fn open_call(book: Rulebook, zone: Zone, edit opening: Opening) -> Facts {
+  date = ask_date(zone)
+  opening.date = date
+  amount = ask_amount()
+  opening.amount = amount
+  merchant = ask_merchant()
+  opening.merchant = merchant
+  Facts { transaction: Transaction { date, amount, merchant }, complaint: ask_complaint(book) }
+}
+
+fn Interview.run(edit self) -> Outcome {
+  _ = follow_up(@book, @zone, edit @facts, edit @heard)
   @statement = statement.take_down()
 
   loop {
-    outcome = follow_up(@book, @zone, edit facts, edit @heard)
+    outcome = follow_up(@book, @zone, edit @facts, edit @heard)
     match review(@book, outcome) {
       // A deadline can pass, or a wait can end, while the menu is open.
       :finish => {
         if today_in(@zone) == outcome.today() { return outcome }
         ask.say("The date has changed, so the codes are being checked again.")
       }
-      :correct => correct(@book, @zone, edit facts, edit @heard)
+      :correct => correct(@book, @zone, edit @facts, edit @heard)
       :polish => @statement = statement.polish(@statement)
       :refer => {
         reason = Reason.by_interviewer(ask.words("Reason for the referral"))
-        return :referred(Referral { reason, facts, today: today_in(@zone) })
+        return referral(reason, :facts(@facts), today_in(@zone))
       }
     }
   }
@@ -79,8 +92,8 @@ fn follow_up(
         facts.answers[id] = heard[id]
       }
       :offer(filing) => return :filed(filing)
-      :several_fit => return :referred(Referral { reason: :several_fit, facts, today })
-      :none_fits => return :referred(Referral { reason: :none_fits, facts, today })
+      :several_fit => return referral(:several_fit, :facts(facts), today)
+      :none_fits => return referral(:none_fits, :facts(facts), today)
     }
   }
 }

@@ -144,14 +144,31 @@ test "an answer that won't do is asked for again" with scenarios {
   })
 }
 
+fn listed_facts(report: Str) -> List<Text> {
+  listed = report.cut_text("\nFacts:\n").1 else return []
+  listed.cut_text("\n\n").0.lines().map(line => "{line.trim()}")
+}
+
 test "a call that's cut short at any question is referred, with what's known" with scenarios {
+  // Each line that's typed, and the fact that it adds to the report.
+  steps: [(Str, Text?)] = [
+    ("2026-02-01", "Transaction date: 2026-02-01 (47 days ago)"),
+    ("49.90", "Amount: 49.90"),
+    ("Lamp Shop", "Merchant: Lamp Shop"),
+    ("1", "Complaint: It never came"),
+    ("y", none),
+    ("2026-03-01", "Promised delivery: 2026-03-01 (19 days ago)"),
+    ("y", "Merchant contacted: yes"),
+    ("It never came.", none),
+  ]
+
   at_desk(() => {
-    answers = (never_came + statement + finish).lines()
-    for given in 0..answers.size {
-      result = interview_with(answers[..given].map(answer => "{answer}\n").join(""))
+    for given in 0..=steps.size {
+      result = interview_with(steps[..given].map(step => "{step.0}\n").join(""))
       expect verdict(result) == "Referral: the interview was cut short" and result.exit_code == 1
-      expect result.stdout.contains("Merchant: Lamp Shop") == (given >= 3)
-      expect result.stdout.contains("Promised delivery: 2026-03-01") == (given >= 6)
+      expect listed_facts(result.stdout) == steps[..given].filter_map(step => step.1)
+      expect result.stdout.contains("Facts:") == (given > 0)
+      expect result.stdout.ends_with("Statement:\n  It never came.\n") == (given == steps.size)
     }
   })
 }

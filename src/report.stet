@@ -2,14 +2,16 @@
 import printf
 import time { Date }
 import ./eligibility { Refusal }
-import ./facts { Answer, Facts }
+import ./facts { Answer, Facts, Opening, Transaction }
 import ./narrowing { Filing }
 import ./rulebook { Code, Condition, Rulebook }
 
 pub type Reason = none_fits | several_fit | by_interviewer(Text) | cut_short
 
-// `facts` is none if the interview ended before the transaction was known.
-pub data Referral { reason: Reason, facts: Facts?, today: Date }
+// A call that ends before the complaint is chosen has only its opening.
+pub type Known = opening(Opening) | facts(Facts)
+
+pub data Referral { reason: Reason, known: Known, today: Date }
 
 pub type Outcome = filed(Filing) | referred(Referral)
 
@@ -21,10 +23,10 @@ pub fn Outcome.today(self) -> Date {
   }
 }
 
-fn Outcome.facts(self) -> Facts? {
+fn Outcome.known(self) -> Known {
   match self {
-    :filed(filing) => filing.facts
-    :referred(referral) => referral.facts
+    :filed(filing) => :facts(filing.facts)
+    :referred(referral) => referral.known
   }
 }
 
@@ -32,10 +34,13 @@ fn Outcome.facts(self) -> Facts? {
 pub fn text(book: Rulebook, outcome: Outcome, statement: Str) -> Text {
   var lines = verdict_lines(book, outcome)
   lines.push("Interview date: {outcome.today()}")
-  if outcome.facts() is some(facts) {
-    lines += ["", "Facts:"]
-    for line in fact_lines(book, facts, outcome.today()) { lines.push("  {line}") }
+  known = match outcome.known() {
+    :opening(opening) => opening_lines(opening, outcome.today())
+    :facts(facts) => fact_lines(book, facts, outcome.today())
   }
+
+  if not known.is_empty() { lines += ["", "Facts:"] }
+  for line in known { lines.push("  {line}") }
 
   lines += ["", "Statement:"]
   if statement.is_blank() { lines.push("  (none taken)") }
@@ -49,7 +54,7 @@ pub fn verdict_lines(book: Rulebook, outcome: Outcome) -> List<Text> {
   match outcome {
     :filed(filing) => ["Code: {name(filing.code)}", "Filing deadline: {filing.deadline}"]
     :referred(referral) => {
-      codes: List<Text> = if referral.facts is some(facts) {
+      codes: List<Text> = if referral.known is :facts(facts) {
         book.codes.filter_map(code => standing_line(book, code, facts, referral.today))
       } else {
         []
@@ -112,15 +117,20 @@ fn unmet_text(book: Rulebook, condition: Condition, facts: Facts, deadline: Date
   }
 }
 
+fn opening_lines(opening: Opening, today: Date) -> List<Text> {
+  var lines = List<Text>()
+  if opening.date is some(date) { lines.push("Transaction date: {date_text(date, today)}") }
+  if opening.amount is some(amount) { lines.push("Amount: {amount}") }
+  if opening.merchant is some(merchant) { lines.push("Merchant: {merchant}") }
+  lines
+}
+
 // The transaction's three facts and the complaint, and then the answers in the order of asking.
 pub fn fact_lines(book: Rulebook, facts: Facts, today: Date) -> List<Text> {
   complaint: Text = if facts.complaint is some(id) { book.complaint(id) } else { "(none listed)" }
-  var lines: List<Text> = [
-    "Transaction date: {date_text(facts.transaction.date, today)}",
-    "Amount: {facts.transaction.amount}",
-    "Merchant: {facts.transaction.merchant}",
-    "Complaint: {complaint}",
-  ]
+  Transaction { date: charged, amount, merchant } = facts.transaction
+  var lines = opening_lines(Opening { date: charged, amount, merchant }, today)
+  lines.push("Complaint: {complaint}")
 
   for id, answer in facts.answers {
     question = book.question(id)

@@ -11,7 +11,7 @@ fn late_lamp(promised: Str) -> Facts {
 }
 
 fn referral_lines(reason: Reason, facts: Facts, today: Str) -> List<Text> {
-  verdict_lines(book(), :referred(Referral { reason, facts, today: date(today) }))
+  verdict_lines(book(), :referred(Referral { reason, known: :facts(facts), today: date(today) }))
 }
 
 test "a filing's report has the code, the deadline, the facts and the statement" {
