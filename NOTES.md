@@ -26,8 +26,11 @@
 - Control characters are printed as U+FFFD, and the statement is indented, so that nothing typed
   can pass for a line of the report.
 - If midnight passes during a call, the codes are checked again for the new day before it can finish.
-- After a correction, the report lists only the answers that the corrected interview would have
-  asked for.
+- An answer still counts after another fact is corrected, so it can rule out a code whose earlier
+  questions were never asked. The report lists only the answers that a code depends on before it's
+  ruled out, going through the codes and their conditions in the file's order.
+- A call that's referred by the interviewer or cut short after midnight also lists the answers that
+  mattered on the day that it began.
 - If the editor fails or saves a blank statement, the statement stays as it was. With no editor set,
   the interviewer can type it again.
 - A date that the cardholder can't give meets no condition, so a code that needs it is refused.

@@ -14,8 +14,8 @@ import ./statement
 type Interview {
   book: read Rulebook,
   zone: read Zone,
-  facts: Facts,
-  heard: Map<Text, Answer> = Map(),  // Every answer, even one that a correction has made needless.
+  began: Date,
+  heard: Facts,  // This has every answer, even one that a correction has made needless.
   statement: Text = "",
 }
 
@@ -23,16 +23,14 @@ type Action = finish | correct | polish | refer
 
 // Holds the interview, and returns its outcome and the cardholder's statement.
 pub fn conduct(book: Rulebook, zone: Zone) -> (Outcome, Text) {
+  began = today_in(zone)
   var opening = Opening {}
-  facts = open_call(book, zone, edit opening) catch ask.Ended {} {
+  heard = open_call(book, zone, edit opening) catch ask.Ended {} {
     return (referral(:cut_short, :opening(opening), today_in(zone)), "")
   }
 
-  var interview = Interview { book, zone, facts }
-  outcome = interview.run() catch ask.Ended {} {
-    referral(:cut_short, :facts(interview.facts), today_in(zone))
-  }
-
+  var interview = Interview { book, zone, began, heard }
+  outcome = interview.run() catch ask.Ended {} { interview.refer(:cut_short) }
   (outcome, interview.statement)
 }
 
@@ -54,47 +52,49 @@ fn open_call(book: Rulebook, zone: Zone, edit opening: Opening) -> Facts {
 }
 
 fn Interview.run(edit self) -> Outcome {
-  _ = follow_up(@book, @zone, edit @facts, edit @heard)
+  _ = follow_up(@book, @zone, edit @heard)
   @statement = statement.take_down()
 
   loop {
-    outcome = follow_up(@book, @zone, edit @facts, edit @heard)
+    outcome = follow_up(@book, @zone, edit @heard)
     match review(@book, outcome) {
       // A deadline can pass, or a wait can end, while the menu is open.
       :finish => {
         if today_in(@zone) == outcome.today() { return outcome }
         ask.say("The date has changed, so the codes are being checked again.")
       }
-      :correct => correct(@book, @zone, edit @facts, edit @heard)
+      :correct => correct(@book, @zone, outcome.today(), edit @heard)
       :polish => @statement = statement.polish(@statement)
-      :refer => {
-        reason = Reason.by_interviewer(ask.words("Reason for the referral"))
-        return referral(reason, :facts(@facts), today_in(@zone))
-      }
+      :refer => return @refer(:by_interviewer(ask.words("Reason for the referral")))
     }
   }
 }
 
-// Asks questions until the outcome is settled. It starts from the first question each time, and
-// reuses what has been heard, so that `facts` ends up with just the answers that matter now.
-fn follow_up(
-  book: Rulebook,
-  zone: Zone,
-  edit facts: Facts,
-  edit heard: Map<Text, Answer>,
-) -> Outcome {
-  facts.answers = Map()
+// Ends the call where it stands. Whoever takes it over also gets the answers for a code whose
+// deadline passed at midnight.
+fn Interview.refer(self, reason: Reason) -> Outcome {
+  today = today_in(@zone)
+  referral(reason, :facts(narrowing.relevant_facts(@book.codes, @heard, [@began, today])), today)
+}
+
+// Asks questions until the outcome is settled. Each is chosen in the light of all that has been
+// heard, and the outcome has just the answers that matter now.
+fn follow_up(book: Rulebook, zone: Zone, edit heard: Facts) -> Outcome {
   loop {
     today = today_in(zone)
-    match narrowing.next_step(book.codes, facts, today) {
-      :ask(id) => {
-        if not heard.has(id) { heard[id] = ask_question(book.question(id)) }
-        facts.answers[id] = heard[id]
-      }
-      :offer(filing) => return :filed(filing)
-      :several_fit => return referral(:several_fit, :facts(facts), today)
-      :none_fits => return referral(:none_fits, :facts(facts), today)
-    }
+    :ask(id) =
+      narrowing.next_step(book.codes, heard, today) else return conclude(book, heard, today)
+    heard.answers[id] = ask_question(book.question(id))
+  }
+}
+
+fn conclude(book: Rulebook, heard: Facts, today: Date) -> Outcome {
+  facts = narrowing.relevant_facts(book.codes, heard, [today])
+  match narrowing.next_step(book.codes, facts, today) {
+    :offer(filing) => :filed(filing)
+    :several_fit => referral(:several_fit, :facts(facts), today)
+    :none_fits => referral(:none_fits, :facts(facts), today)
+    :ask(_) => panic("the answers that were left out decide nothing")
   }
 }
 
@@ -117,17 +117,18 @@ fn review(book: Rulebook, outcome: Outcome) -> Action {
   actions[ask.menu("What next?", actions.map(action => action.1))].0
 }
 
-fn correct(book: Rulebook, zone: Zone, edit facts: Facts, edit heard: Map<Text, Answer>) {
-  lines = report.fact_lines(book, facts, today_in(zone))
+fn correct(book: Rulebook, zone: Zone, decided_on: Date, edit heard: Facts) {
+  shown = narrowing.relevant_facts(book.codes, heard, [decided_on])
+  lines = report.fact_lines(book, shown, today_in(zone))
   match ask.menu("Which is wrong?", ["Nothing, go back"] + lines) {
     0 => {}
-    1 => facts.transaction.date = ask_date(zone)
-    2 => facts.transaction.amount = ask_amount()
-    3 => facts.transaction.merchant = ask_merchant()
-    4 => facts.complaint = ask_complaint(book)
+    1 => heard.transaction.date = ask_date(zone)
+    2 => heard.transaction.amount = ask_amount()
+    3 => heard.transaction.merchant = ask_merchant()
+    4 => heard.complaint = ask_complaint(book)
     position => {
-      id = facts.answers.keys()[position - 5]
-      heard[id] = ask_question(book.question(id))
+      id = shown.answers.keys()[position - 5]
+      heard.answers[id] = ask_question(book.question(id))
     }
   }
 }

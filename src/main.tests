@@ -221,6 +221,28 @@ test "a correction can take a code away, with the facts that no longer matter" w
   })
 }
 
+test "after a correction, nothing is asked for a code that an earlier answer rules out"
+    with scenarios {
+  at_desk(() => {
+    // It came broken and the merchant wasn't contacted. No, it never came.
+    result = interview_with(lamp + "3\nn\n" + statement + "2\n5\n1\n" + finish)
+    expect not result.stderr.contains("Was a delivery date promised?") and result.exit_code == 0
+    expect result.stdout.contains(`is refused: "Merchant contacted" must be yes`)
+    expect listed_facts(result.stdout)[3..]
+      == ["Complaint: It never came", "Merchant contacted: no"]
+  })
+}
+
+test "a call that's cut short after a correction keeps the answers that still matter"
+    with scenarios {
+  at_desk(() => {
+    result = interview_with(lamp + "3\ny\nn\n" + statement + "2\n5\n1\n")
+    expect result.exit_code == 1
+    expect listed_facts(result.stdout)[3..]
+      == ["Complaint: It never came", "Merchant contacted: yes"]
+  })
+}
+
 test "the interviewer can refer a call that has a code" with scenarios {
   at_desk(() => {
     result = interview_with(never_came + statement + "4\nSounds coached\n")
@@ -311,6 +333,14 @@ test "a call that's referred or cut short after midnight says where the codes st
     due = across_midnight(due_on_the_21st + statement + before, after)
     expect due.lines()[1]
       == "  C1 (Goods or services not received) isn't ruled out, until 2026-06-01"
+  })
+}
+
+test "a referral after midnight counts an answer that the wait had made needless" with scenarios {
+  at_desk(() => {
+    not_contacted = lamp + "1\nn\nn\n" + statement + "2\n6\ny\n2026-03-05\n"
+    expect across_midnight(not_contacted, refer + "Odd\n").lines()[1]
+      == `  C1 (Goods or services not received) is refused: "Merchant contacted" must be yes`
   })
 }
 

@@ -92,6 +92,24 @@ pub fn next_step(codes: [Code], facts: Facts, today: Date) -> Step {
   })
 }
 
+// Leaves out the answers that a correction has made needless. It keeps those that a code depends on
+// before it's ruled out, on any of these days, in the order in which they'd be asked.
+pub fn relevant_facts(codes: [Code], heard: Facts, days: [Date]) -> Facts {
+  var relevant = Facts { ..heard, answers: Map() }
+  for day in days {
+    for code in codes {
+      for condition in code.conditions {
+        if standing(code, relevant, day) is :refused(_) { break }
+        if heard.answers.get(condition.question) is some(answer) {
+          relevant.answers[condition.question] = answer
+        }
+      }
+    }
+  }
+
+  relevant
+}
+
 // The harm to a cardholder is a dispute that the network throws out, for being late or early.
 pub proof fn a_filing_is_never_late(filing: Filing) {
   claim not filing.deadline.is_before(filing.today)
