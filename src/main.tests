@@ -3,7 +3,9 @@ import extra/tui
 import server/scenarios {
   CommandResult, HostProcess, becomes_true, move_clock, run_command, start_command, wait,
 }
+import random
 import unix
+import ./model
 import ./samples
 
 // Runs the scene at noon UTC on 20 March 2026.
@@ -34,6 +36,24 @@ test "a codes file that's missing or wrong stops the program" with scenarios {
     expect run_command("broken") == CommandResult {
       exit_code: 2,
       stderr: "intake: the codes file: code C1: it's listed twice\n",
+    }
+  })
+}
+
+test "a drawn codes file is refused only if one of its codes can't be met" (seed: u64)
+    with scenarios {
+  var rng = random.new(seed)
+  at_desk(() => {
+    for _ in 0..5 {
+      codes = model.draw_codes(edit rng)
+      scenarios.write_file("drawn", model.codes_file(codes))
+      result = run_command("drawn")
+      if codes.all(code => code.can_be_met()) {
+        expect result.exit_code == 1 and verdict(result) == "Referral: the interview was cut short"
+      } else {
+        expect result.exit_code == 2 and result.stdout == ""
+        expect result.stderr.ends_with("meets all of its conditions\n")
+      }
     }
   })
 }
