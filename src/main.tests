@@ -6,6 +6,7 @@ import server/scenarios {
 import random
 import unix
 import ./model
+import ./player { Ending, Played }
 import ./samples
 
 // Runs the scene at noon UTC on 20 March 2026.
@@ -448,5 +449,30 @@ test "a signal refers the call, and then ends the program" with scenarios {
     expect desk.wait_for_exit(1s) == Int(signal.exit_code())
     expect desk.stdout().starts_with("Referral: the interview was cut short")
     expect desk.stdout().contains("Merchant: Lamp Shop")
+  })
+}
+
+// Plays each call on a codes file of its own.
+fn play_drawn_calls(seed: u64, count: Size) -> List<Played> {
+  var rng = random.new(seed)
+  List.filled_by(count, _ => {
+    codes = model.draw_codes(edit rng).filter(code => code.can_be_met())
+    scenarios.write_file("drawn", model.codes_file(codes))
+    player.play(codes, u64(rng.below(1 << 60)))
+  })
+}
+
+test "a drawn call's report fits the facts as last corrected, on the day it ends" (seed: u64)
+    with scenarios {
+  at_desk(() => { _ = play_drawn_calls(seed, 3) })
+}
+
+test "drawn calls reach every ending, also after a correction and midnight" with scenarios {
+  set_time_limit(120s)
+  at_desk(() => {
+    calls = play_drawn_calls(1, 200)
+    for ending in Ending.all {
+      expect calls.any(call => call.ending == ending and call.corrections > 0 and call.days > 1)
+    }
   })
 }
