@@ -92,22 +92,70 @@ pub fn next_step(codes: [Code], facts: Facts, today: Date) -> Step {
   })
 }
 
+// The same facts, though perhaps with fewer answers.
+pub spec fn is_excerpt(part: Facts, whole: Facts) -> Bool {
+  part.transaction == whole.transaction
+    and part.complaint == whole.complaint
+    and every id, answer in part.answers { whole.answers.get(id) == answer }
+}
+
+// The excerpt rules the code out, or else has all that was heard about it.
+spec fn tells_enough(part: Facts, whole: Facts, code: Code, day: Date) -> Bool {
+  not is_possible(code, part, day) or every condition in code.conditions {
+    if whole.answers.has(condition.question) { part.answers.has(condition.question) }
+  }
+}
+
 // Leaves out the answers that a correction has made needless. It keeps those that a code depends on
 // before it's ruled out, on any of these days, in the order in which they'd be asked.
 pub fn relevant_facts(codes: [Code], heard: Facts, days: [Date]) -> Facts {
-  var relevant = Facts { ..heard, answers: Map() }
-  for day in days {
-    for code in codes {
-      for condition in code.conditions {
-        if standing(code, relevant, day) is :refused(_) { break }
-        if heard.answers.get(condition.question) is some(answer) {
-          relevant.answers[condition.question] = answer
-        }
-      }
+  claim is_excerpt(result, heard)
+
+  // Nothing that's left out could change where a code stands.
+  claim every day in days {
+    every code in codes {
+      is_possible(code, result, day) == is_possible(code, heard, day)
+        and qualifies(code, result, day) == qualifies(code, heard, day)
     }
   }
 
+  var relevant = Facts { ..heard, answers: Map() }
+  for d, day in days {
+    invariant is_excerpt(relevant, heard)
+    invariant every earlier in days[..d] {
+      every code in codes { tells_enough(relevant, heard, code, earlier) }
+    }
+
+    add_for_day(codes, heard, day, edit relevant)
+  }
+
   relevant
+}
+
+fn add_for_day(codes: [Code], heard: Facts, day: Date, edit relevant: Facts) {
+  proved require is_excerpt(relevant, heard)
+  claim is_excerpt(old relevant, relevant) and is_excerpt(relevant, heard)
+  claim every code in codes { tells_enough(relevant, heard, code, day) }
+
+  for i, code in codes {
+    invariant is_excerpt(old relevant, relevant) and is_excerpt(relevant, heard)
+    invariant every earlier in codes[..i] { tells_enough(relevant, heard, earlier, day) }
+
+    add_for_code(code, heard, day, edit relevant)
+  }
+}
+
+fn add_for_code(code: Code, heard: Facts, day: Date, edit relevant: Facts) {
+  proved require is_excerpt(relevant, heard)
+  claim is_excerpt(old relevant, relevant) and is_excerpt(relevant, heard)
+  claim tells_enough(relevant, heard, code, day)
+
+  for condition in code.conditions {
+    if standing(code, relevant, day) is :refused(_) { return }
+    if heard.answers.get(condition.question) is some(answer) {
+      relevant.answers[condition.question] = answer
+    }
+  }
 }
 
 // The harm to a cardholder is a dispute that the network throws out, for being late or early.

@@ -127,6 +127,8 @@ fn opening_lines(opening: Opening, today: Date) -> List<Text> {
 
 // The transaction's three facts and the complaint, and then the answers in the order of asking.
 pub fn fact_lines(book: Rulebook, facts: Facts, today: Date) -> List<Text> {
+  claim result.size == 4 + facts.answers.size  // The menu of corrections counts on this.
+
   complaint: Text = if facts.complaint is some(id) { book.complaint(id) } else { "(none listed)" }
   Transaction { date: charged, amount, merchant } = facts.transaction
   var lines = opening_lines(Opening { date: charged, amount, merchant }, today)
