@@ -5,9 +5,10 @@ import ./ask
 import ./facts {
   Answer, Facts, Opening, Transaction, read_amount, read_date_answer, read_transaction_date,
 }
-import ./narrowing
+import ./eligibility { is_possible, qualifies }
+import ./narrowing { is_excerpt, is_only_fit }
 import ./report { Known, Outcome, Reason, Referral }
-import ./rulebook { Question, Rulebook }
+import ./rulebook { Code, Rulebook }
 import ./statement
 
 // What has been taken down so far, which is reported even if the call is cut short.
@@ -21,8 +22,73 @@ type Interview {
 
 type Action = finish | correct | polish | refer
 
+spec fn two_qualify(codes: [Code], facts: Facts, today: Date) -> Bool {
+  any j in 0..codes.size {
+    qualifies(codes[j], facts, today) and any i in 0..j { qualifies(codes[i], facts, today) }
+  }
+}
+
+// The verdict is the right one for the facts that the outcome lists, on the day that it gives.
+spec fn is_justified(outcome: Outcome, codes: [Code]) -> Bool {
+  match outcome {
+    :filed(filing) => any i in 0..codes.size {
+      codes[i] == filing.code and is_only_fit(codes, i, filing.facts, filing.today)
+    }
+    :referred(Referral { reason, known, today }) => match reason {
+      :none_fits => known is :facts(facts)
+        and every code in codes { not is_possible(code, facts, today) }
+      :several_fit => known is :facts(facts) and two_qualify(codes, facts, today)
+      :by_interviewer(_) | :cut_short => true
+    }
+  }
+}
+
+spec fn lists_only(outcome: Outcome, heard: Facts) -> Bool {
+  outcome.known() is :facts(listed) and is_excerpt(listed, heard)
+}
+
+// Each fact is what was answered the last time that it was asked for.
+spec fn is_as_last_given(facts: Facts) -> Bool {
+  last ask_date returned facts.transaction.date
+    and last ask_amount returned facts.transaction.amount
+    and last ask_merchant returned facts.transaction.merchant
+    and last ask_complaint returned facts.complaint
+    and every id, answer in facts.answers { last ask_question(_, id) returned answer }
+}
+
+// The same, for a part of the call that starts with `earlier`, and needn't ask for everything.
+spec fn is_updated(facts: Facts, earlier: Facts) -> Bool {
+  now = facts.transaction
+  was = earlier.transaction
+  (last ask_date returned now.date or (ask_date never called and now.date == was.date))
+    and (last ask_amount returned now.amount
+      or (ask_amount never called and now.amount == was.amount))
+    and (last ask_merchant returned now.merchant
+      or (ask_merchant never called and now.merchant == was.merchant))
+    and (last ask_complaint returned facts.complaint
+      or (ask_complaint never called and facts.complaint == earlier.complaint))
+    and every id, answer in facts.answers {
+      last ask_question(_, id) returned answer
+        or (ask_question(_, id) never called and earlier.answers.get(id) == answer)
+    }
+}
+
+// However long an answer took, the date has been read since.
+spec fn is_date_read_last() -> Bool {
+  after ask.menu returned _ { today_in returned _ }
+    and after ask.words returned _ { today_in returned _ }
+    and after ask_question returned _ { today_in returned _ }
+}
+
 // Holds the interview, and returns its outcome and the cardholder's statement.
 pub fn conduct(book: Rulebook, zone: Zone) -> (Outcome, Text) {
+  claim is_justified(result.0, book.codes)
+  claim last today_in returned day and day == result.0.today()
+  claim is_date_read_last()
+  claim if not result.0.is_cut_short() {
+    result.0.known() is :facts(listed) and is_as_last_given(listed)
+  }
+
   began = today_in(zone)
   var opening = Opening {}
   heard = open_call(book, zone, edit opening) catch ask.Ended {} {
@@ -42,6 +108,8 @@ fn referral(reason: Reason, known: Known, today: Date) -> Outcome {
 
 // Asks for the transaction and the complaint. `opening` has each fact as soon as it's given.
 fn open_call(book: Rulebook, zone: Zone, edit opening: Opening) -> Facts {
+  claim if succeeds { is_as_last_given(result) and result.answers.is_empty() }
+
   date = ask_date(zone)
   opening.date = date
   amount = ask_amount()
@@ -52,10 +120,22 @@ fn open_call(book: Rulebook, zone: Zone, edit opening: Opening) -> Facts {
 }
 
 fn Interview.run(edit self) -> Outcome {
+  claim @book.codes == (old @book).codes
+  claim if succeeds {
+    is_justified(result, @book.codes) and lists_only(result, @heard)
+  }
+
+  claim if succeeds { is_updated(@heard, old @heard) }
+  claim if succeeds {
+    last today_in returned result.today() and is_date_read_last()
+  }
+
   _ = follow_up(@book, @zone, edit @heard)
   @statement = statement.take_down()
 
   loop {
+    invariant is_updated(@heard, old @heard)
+
     outcome = follow_up(@book, @zone, edit @heard)
     match review(@book, outcome) {
       // A deadline can pass, or a wait can end, while the menu is open.
@@ -73,6 +153,9 @@ fn Interview.run(edit self) -> Outcome {
 // Ends the call where it stands. Whoever takes it over also gets the answers for a code whose
 // deadline passed at midnight.
 fn Interview.refer(self, reason: Reason) -> Outcome {
+  claim result is :referred(referral) and referral.reason == reason and lists_only(result, @heard)
+  claim last today_in returned result.today()
+
   today = today_in(@zone)
   referral(reason, :facts(narrowing.relevant_facts(@book.codes, @heard, [@began, today])), today)
 }
@@ -80,15 +163,25 @@ fn Interview.refer(self, reason: Reason) -> Outcome {
 // Asks questions until the outcome is settled. Each is chosen in the light of all that has been
 // heard, and the outcome has just the answers that matter now.
 fn follow_up(book: Rulebook, zone: Zone, edit heard: Facts) -> Outcome {
+  claim if succeeds {
+    is_justified(result, book.codes) and lists_only(result, heard)
+  }
+
+  claim if succeeds { is_updated(heard, old heard) }
+
   loop {
+    invariant is_updated(heard, old heard)
+
     today = today_in(zone)
     :ask(id) =
       narrowing.next_step(book.codes, heard, today) else return conclude(book, heard, today)
-    heard.answers[id] = ask_question(book.question(id))
+    heard.answers[id] = ask_question(book, id)
   }
 }
 
 fn conclude(book: Rulebook, heard: Facts, today: Date) -> Outcome {
+  claim is_justified(result, book.codes) and lists_only(result, heard) and result.today() == today
+
   facts = narrowing.relevant_facts(book.codes, heard, [today])
   match narrowing.next_step(book.codes, facts, today) {
     :offer(filing) => :filed(filing)
@@ -118,6 +211,8 @@ fn review(book: Rulebook, outcome: Outcome) -> Action {
 }
 
 fn correct(book: Rulebook, zone: Zone, decided_on: Date, edit heard: Facts) {
+  claim if succeeds { is_updated(heard, old heard) }
+
   shown = narrowing.relevant_facts(book.codes, heard, [decided_on])
   lines = report.fact_lines(book, shown, today_in(zone))
   match ask.menu("Which is wrong?", ["Nothing, go back"] + lines) {
@@ -128,7 +223,7 @@ fn correct(book: Rulebook, zone: Zone, decided_on: Date, edit heard: Facts) {
     4 => heard.complaint = ask_complaint(book)
     position => {
       id = shown.answers.keys()[position - 5]
-      heard.answers[id] = ask_question(book.question(id))
+      heard.answers[id] = ask_question(book, id)
     }
   }
 }
@@ -151,7 +246,8 @@ fn ask_complaint(book: Rulebook) -> Text? {
   book.complaints.keys().get(ask.menu("What does the cardholder say happened?", choices))
 }
 
-fn ask_question(question: Question) -> Answer {
+fn ask_question(book: Rulebook, id: Str) -> Answer {
+  question = book.question(id)
   match question.answer {
     :yes_no => if ask.yes_or_no(question.ask) { :yes } else { :no }
     :menu(choices) => :choice(choices.keys()[ask.menu(question.ask, choices.values())])

@@ -22,12 +22,19 @@ fn report_error(exit_code: u8, message: Str) -> u8 {
 }
 
 fn take_call(book: rulebook.Rulebook, local_zone: zone.Zone) -> u8 {
+  // A call prints one report, which is that of its own outcome.
+  claim interview.conduct.calls.size == 1 and io.write_stdout.calls.size == 1
+  claim before io.write_stdout(printed) {
+    last interview.conduct returned (outcome, statement)
+      and printed == report.text(book, outcome, statement).bytes
+  }
+
   (outcome, statement) = interview.conduct(book, local_zone)
   as_cleanup(() => io.write_stdout(report.text(book, outcome, statement))) catch e {
     return report_error(3, "the report was lost: {e}")
   }
 
-  if outcome is :referred(referral) and referral.reason is :cut_short { 1 } else { 0 }
+  if outcome.is_cut_short() { 1 } else { 0 }
 }
 
 fn main() -> u8 {

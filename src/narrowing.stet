@@ -20,7 +20,7 @@ spec fn depends_on(code: Code, question: Str) -> Bool {
   any condition in code.conditions { condition.question == question }
 }
 
-spec fn is_only_fit(codes: [Code], index: Int, facts: Facts, today: Date) -> Bool {
+pub spec fn is_only_fit(codes: [Code], index: Int, facts: Facts, today: Date) -> Bool {
   0 <= index < codes.size
     and qualifies(codes[index], facts, today)
     and every other in 0..codes.size {

@@ -23,7 +23,11 @@ pub fn Outcome.today(self) -> Date {
   }
 }
 
-fn Outcome.known(self) -> Known {
+pub fn Outcome.is_cut_short(self) -> Bool {
+  self is :referred(referral) and referral.reason is :cut_short
+}
+
+pub fn Outcome.known(self) -> Known {
   match self {
     :filed(filing) => :facts(filing.facts)
     :referred(referral) => referral.known
