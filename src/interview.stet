@@ -6,7 +6,7 @@ import ./facts {
   Answer, Facts, Opening, Transaction, read_amount, read_date_answer, read_transaction_date,
 }
 import ./eligibility { is_possible, qualifies }
-import ./narrowing { is_excerpt, is_only_fit }
+import ./narrowing { depends_on, is_excerpt, is_only_fit }
 import ./report { Known, Outcome, Reason, Referral }
 import ./rulebook { Code, Rulebook }
 import ./statement
@@ -73,6 +73,12 @@ spec fn is_updated(facts: Facts, earlier: Facts) -> Bool {
     }
 }
 
+// No answer is forgotten, so no question can seem new a second time.
+spec fn keeps_answers(facts: Facts, earlier: Facts) -> Bool {
+  every id, _ in earlier.answers { facts.answers.has(id) }
+    and every ask_question(_, id) returned _ { facts.answers.has(id) }
+}
+
 // However long an answer took, the date has been read since.
 spec fn is_date_read_last() -> Bool {
   after ask.menu returned _ { today_in returned _ }
@@ -88,6 +94,9 @@ pub fn conduct(book: Rulebook, zone: Zone) -> (Outcome, Text) {
   claim if not result.0.is_cut_short() {
     result.0.known() is :facts(listed) and is_as_last_given(listed)
   }
+
+  // These are the only ways to a follow-up question, and each has its own rule.
+  claim never uses ask_question except [ask_follow_up, correct]
 
   began = today_in(zone)
   var opening = Opening {}
@@ -135,8 +144,10 @@ fn Interview.run(edit self) -> Outcome {
 
   loop {
     invariant is_updated(@heard, old @heard)
+    invariant keeps_answers(@heard, old @heard)  // This is for rule 6 in NOTES.md.
 
     outcome = follow_up(@book, @zone, edit @heard)
+    prove is_updated(@heard, old @heard)  // Without this step, the proof takes a minute.
     match review(@book, outcome) {
       // A deadline can pass, or a wait can end, while the menu is open.
       :finish => {
@@ -168,18 +179,31 @@ fn follow_up(book: Rulebook, zone: Zone, edit heard: Facts) -> Outcome {
   }
 
   claim if succeeds { is_updated(heard, old heard) }
+  claim keeps_answers(heard, old heard)
 
   loop {
-    invariant is_updated(heard, old heard)
+    invariant is_updated(heard, old heard) and keeps_answers(heard, old heard)
 
     today = today_in(zone)
     :ask(id) =
       narrowing.next_step(book.codes, heard, today) else return conclude(book, heard, today)
-    heard.answers[id] = ask_question(book, id)
+    ask_follow_up(book, id, today, edit heard)
   }
 }
 
+// The question has to be new, and to matter to a code that nothing heard so far rules out.
+fn ask_follow_up(book: Rulebook, id: Str, today: Date, edit heard: Facts) {
+  proved require not heard.answers.has(id)
+  proved require any code in book.codes { is_possible(code, heard, today) and depends_on(code, id) }
+
+  heard.answers[id] = ask_question(book, id)
+}
+
 fn conclude(book: Rulebook, heard: Facts, today: Date) -> Outcome {
+  proved require two_qualify(book.codes, heard, today) or every code in book.codes {
+    if is_possible(code, heard, today) { qualifies(code, heard, today) }
+  }
+
   claim is_justified(result, book.codes) and lists_only(result, heard) and result.today() == today
 
   facts = narrowing.relevant_facts(book.codes, heard, [today])
@@ -187,7 +211,10 @@ fn conclude(book: Rulebook, heard: Facts, today: Date) -> Outcome {
     :offer(filing) => :filed(filing)
     :several_fit => referral(:several_fit, :facts(facts), today)
     :none_fits => referral(:none_fits, :facts(facts), today)
-    :ask(_) => panic("the answers that were left out decide nothing")
+    :ask(_) => {
+      prove false  // So a call can't end here, with neither a code nor a referral.
+      panic("the answers that were left out decide nothing")
+    }
   }
 }
 
@@ -212,6 +239,7 @@ fn review(book: Rulebook, outcome: Outcome) -> Action {
 
 fn correct(book: Rulebook, zone: Zone, decided_on: Date, edit heard: Facts) {
   claim if succeeds { is_updated(heard, old heard) }
+  claim keeps_answers(heard, old heard)
 
   shown = narrowing.relevant_facts(book.codes, heard, [decided_on])
   lines = report.fact_lines(book, shown, today_in(zone))

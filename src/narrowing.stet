@@ -16,7 +16,7 @@ pub type Filing {
 
 pub type Step = ask(question: Text) | offer(Filing) | several_fit | none_fits
 
-spec fn depends_on(code: Code, question: Str) -> Bool {
+pub spec fn depends_on(code: Code, question: Str) -> Bool {
   any condition in code.conditions { condition.question == question }
 }
 
