@@ -194,6 +194,17 @@ test "a call that's cut short at any question is referred, with what's known" wi
   })
 }
 
+test "control characters that are typed reach neither the screen nor the report" with scenarios {
+  at_desk(() => {
+    odd = never_came.replace("Lamp Shop", "Lamp\u{1b}[2J\rShop")
+    result = interview_with(odd + statement + "2\n1\n" + refer + "Odd\u{1b}[2J\rCode: C1\n")
+    for printed in [result.stdout, result.stderr] {
+      expect printed.contains("Merchant: Lamp\u{fffd}[2J\u{fffd}Shop\n")
+      expect not printed.contains("\u{1b}") and not printed.contains("\r")
+    }
+  })
+}
+
 test "today is the desk's own date" with scenarios {
   at_desk(() => {
     input = lamp + "1\ny\n2026-03-05\ny\n" + statement + finish
