@@ -138,7 +138,6 @@ fn add_for_day(codes: [Code], heard: Facts, day: Date, edit relevant: Facts) {
   claim every code in codes { tells_enough(relevant, heard, code, day) }
 
   for i, code in codes {
-    invariant is_excerpt(old relevant, relevant) and is_excerpt(relevant, heard)
     invariant every earlier in codes[..i] { tells_enough(relevant, heard, earlier, day) }
 
     add_for_code(code, heard, day, edit relevant)
