@@ -8,6 +8,9 @@
   codes. So the dispute is referred, with both named, and the console doesn't pick.
 - **What if a wait ends after the filing deadline,** as for goods that were ordered months ahead?
   The deadline counts from the transaction, so the code can never be used. The referral says so.
+- **Does an answer still count once the complaint is corrected?** It does. If the merchant wasn't
+  contacted about a broken lamp, that also holds for a lamp that never came, and isn't asked again.
+  The report lists it, and the interviewer can correct it.
 
 ## Rules that must always hold
 1. An interview ends with exactly one code or an explicit referral, never both and never neither.

@@ -78,14 +78,40 @@ These are proved for any codes, any answers and any date of the call:
 - Its filing deadline is the transaction date plus its window in calendar days, and hasn't passed.
 - A code is offered exactly when it qualifies and every other one is ruled out. "No code" is the
   verdict exactly when all are ruled out, and "more than one" exactly when two qualify.
-- The reason chosen for a refusal is true: another complaint, a passed deadline, too small an amount,
-  or one of the code's own conditions. The day on which a wait is said to end is the first on which
-  it's over, and there is such a day unless it's after the year 9999.
-- A follow-up is chosen only if it's unanswered, and a code that isn't ruled out depends on it.
+- The reason chosen for a refusal is true: another complaint, a passed deadline, too small an
+  amount, or one of the code's own conditions. The day worked out for the end of a wait is the first
+  on which it's over, and there is such a day unless it's after the year 9999.
 
-It's also proved that, once its JSON is read, a codes file is accepted exactly when it has none of
-the last two kinds of mistake above, and that no accepted `min_amount` is negative.
+These are proved of a whole call, with any corrections and however the date changes:
+- If it ends with a code, "no code" or "more than one", that's the right verdict for the facts that
+  it lists, on its interview date. That date is the last one read from the clock, and was read after
+  the last menu was answered.
+- Unless it's cut short, each fact that it lists is what was answered the last time that it was
+  asked for.
+- The answers that a correction has made needless are left out without changing whether any code
+  qualifies or is ruled out.
+- Except to correct it, a follow-up is asked only if the interview has no answer to it, and a code
+  that no answer so far rules out depends on it. No answer is forgotten.
+- One report is written, and it's made from that call's outcome and statement.
 
-The rest is only tested: reading the file's JSON and what's typed, finding today's date (also past
-midnight), corrections, the editor, the report's wording, and that an interrupted call still prints
-a referral. The sample's codes, with their fifteen days, are compared with a separate plain model.
+Once its JSON has been read, a codes file is proved to be accepted exactly when it has neither of
+the last two kinds of mistake above. No accepted `min_amount` is negative.
+
+The proofs stop at the words and at the clock. These are only tested:
+- Reading the file's JSON, turning what's typed into answers, and which fact a choice in the menu of
+  corrections asks for again.
+- Turning the clock's time into today's date.
+- The report's wording, including that it spells out the code, the deadline and the reasons that
+  were chosen, and that it leaves out needless answers.
+- That a call is referred by the interviewer or cut short only when that happened, and that one
+  that's cut short lists what's known.
+- The terminal's menus, signals and the editor.
+
+Besides fixed calls, the tests play whole random calls on random codes files, with corrections,
+midnights and dropped lines (src/player.tests). A separate plain model judges each question and each
+line of the report (src/model.tests). The sample's codes, with their fifteen days, are compared with
+a model of their own.
+
+A few things are checked as it runs, and would stop it with a panic and no report: that an id which
+it looks up is in the codes file, that a code which is still open has a question left, that only a
+date breaks a wait, and that a deadline isn't after the year 9999.
