@@ -37,5 +37,5 @@
 - If the editor fails or saves a blank statement, the statement stays as it was. With no editor set,
   the interviewer can type it again.
 - A date that the cardholder can't give meets no condition, so a code that needs it is refused.
-- A call that's cut short lists each fact that was given in full. A fact that was being corrected
-  keeps its earlier answer.
+- If a call is cut short partway through a question, that question counts as unanswered, or keeps
+  its earlier answer if it was being corrected.
