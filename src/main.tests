@@ -165,6 +165,14 @@ test "an answer that won't do is asked for again" with scenarios {
   })
 }
 
+test "an amount with a point between its thousands is asked for again" with scenarios {
+  at_desk(() => {
+    broken = lamp + "3\ny\nn\n"
+    printed = straight(broken.replace("49.90", "1.500\n1500"))
+    expect printed.starts_with("Code: C2") and printed.contains("Amount: 1500.00\n")
+  })
+}
+
 fn listed_facts(report: Str) -> List<Text> {
   listed = report.cut_text("\nFacts:\n").1 else return []
   listed.cut_text("\n\n").0.lines().map(line => "{line.trim()}")
