@@ -6,6 +6,15 @@ test "an amount is exact and above zero" {
   expect read_amount("9".repeat(30)) is none
 }
 
+test "an amount is read as it's written, or refused if it has more places than cents" (whole: u32) {
+  var digits = ""
+  for _ in 0..each(0..=6) { digits.add(each("0", "5")) }
+
+  cents = Int(whole) * 100 + (digits.pad_end(2, '0').to_int() else panic("those are digits"))
+  expected: Money? = if digits.size <= 2 and cents > 0 { Money.units(cents) } else { none }
+  expect read_amount("{whole}.{digits}") == expected
+}
+
 test "a transaction is on a real day, and not in the future" {
   today = date("2026-03-20")
   expect read_transaction_date("2026-03-20", today) == today
