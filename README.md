@@ -61,8 +61,8 @@ codes.json is a made-up sample, and not any card network's rules. The file has t
 These mistakes stop the program before the first question:
 - A name that's unknown, missing or repeated, a value of the wrong kind, blank wording or an empty
   menu.
-- A window or a wait outside 0 to 36,500 days, or a `min_amount` that's negative or has more than
-  two decimal places.
+- A window or a wait outside 0 to 36,500 days, or a `min_amount` that's negative or isn't a whole
+  number of cents.
 - A code that's listed twice, or names a complaint, a question or a choice that the file lacks.
 - A condition that doesn't suit its question, or conditions of one code that no answer can meet
   together, such as both yes and no.

@@ -21,10 +21,11 @@ pub data Facts {
   answers: Map<Text, Answer> = Map(),  // These are keyed by question, in the order of asking.
 }
 
-// Reads an amount above zero, such as 49 or 49.90. A comma could mean thousands or cents, and an
-// exponent is a slip of the finger, so both are refused.
+// Reads an amount above zero, such as 49 or 49.90. A comma could mean thousands or cents, the point
+// in 1.500 could mean thousands, and an exponent is a slip of the finger, so they're all refused.
 pub fn read_amount(typed: Str) -> Money? {
   if not typed.bytes.all(byte => byte.is_digit() or byte == '.') { return none }
+  if typed.cut('.').1 is some(places) and places.size > Money.places { return none }
   amount = try Money.read(typed)
   if amount > 0 { amount } else { none }
 }
