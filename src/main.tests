@@ -273,6 +273,26 @@ test "after a correction, nothing is asked for a code that an earlier answer rul
   })
 }
 
+test "nobody is told to try again on a day when their answers would still refuse them"
+    with scenarios {
+  at_desk(() => {
+    // The merchant wasn't contacted, and then a promised date turns up whose wait isn't over.
+    not_contacted = corrected(lamp + "1\nn\nn\n", "6\ny\n2026-03-10\n")
+    expect not_contacted.lines()[1].ends_with(`is refused: "Merchant contacted" must be yes`)
+    expect listed_facts(not_contacted).has("Merchant contacted: no")
+  })
+}
+
+test "of two waits, a referral gives the one that ends later" with scenarios {
+  at_desk(() => {
+    short = `{"question": "promised_date", "must": {"wait_full_days": 15}},`
+    long = short.replace("15", "90")
+    scenarios.write_file("codes", samples.codes_text().replace(short, short + long))
+    reason = straight(lamp + "1\ny\n2026-03-10\n").lines()[1]
+    expect reason.ends_with("and by then the deadline of 2026-06-01 will have passed")
+  })
+}
+
 test "a call that's cut short after a correction keeps the answers that still matter"
     with scenarios {
   at_desk(() => {
