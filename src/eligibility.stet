@@ -44,6 +44,15 @@ pub spec fn qualifies(code: Code, facts: Facts, today: Date) -> Bool {
 
 pub type Refusal = other_complaint | deadline_passed | amount_too_small | unmet(Condition)
 
+// Once waiting has met this condition, no answer that was given stands against the code.
+pub spec fn is_last_obstacle(condition: Condition, code: Code, facts: Facts) -> Bool {
+  every day: Date {
+    if is_met(condition, facts, day) {
+      every other in code.conditions { not is_broken(other, facts, day) }
+    }
+  }
+}
+
 // Each reason is stated from the cardholder's side, who will be told it.
 spec fn is_true_of(refusal: Refusal, code: Code, facts: Facts, today: Date) -> Bool {
   is_covered = facts.complaint is some(complaint) and code.complaints.has(complaint)
@@ -58,6 +67,7 @@ spec fn is_true_of(refusal: Refusal, code: Code, facts: Facts, today: Date) -> B
       and facts.transaction.amount >= code.min_amount
       and code.conditions.has(condition)
       and is_broken(condition, facts, today)
+      and is_last_obstacle(condition, code, facts)
   }
 }
 

@@ -152,25 +152,39 @@ fn ModelCode.true_refusals(self, story: Story) -> List<Text> {
   for need in @needs {
     said = story.said.get(need.topic) else continue
     if need.is_met_by(said, story) { continue }
-    reasons.push(need.complaint_about(said, deadline))
+
+    // Nobody may be told to try again on a day when another of their answers would refuse them.
+    retry_day = need.first_day_met(said, story, deadline)
+    if retry_day is some(today) and not @accepts_answers(Story { ..story, today }) { continue }
+    reasons.push(need.complaint_about(said, retry_day, deadline))
   }
 
   reasons
 }
 
-fn Need.complaint_about(self, said: Said, deadline: Int) -> Text {
+fn ModelCode.accepts_answers(self, story: Story) -> Bool {
+  @needs.all(need => need.is_met_by(story.said.get(need.topic) else return true, story))
+}
+
+fn Need.first_day_met(self, said: Said, story: Story, deadline: Int) -> Int? {
+  for today in story.today..=deadline {
+    if @is_met_by(said, Story { ..story, today }) { return today }
+  }
+
+  none
+}
+
+fn Need.complaint_about(self, said: Said, retry_day: Int?, deadline: Int) -> Text {
   fact = "\"{@topic.name}\""
   match (@must, said) {
     (_, :forgotten) => "{fact} must be known, by the deadline of {date(deadline)}"
     (:be(is_yes), _) => "{fact} must be {if is_yes { "yes" } else { "no" }}"
     (:be_one_of(colors), _) =>
       "{fact} must be {colors.map(color => "\"{color.name.upper_ascii()}\"").join(" or ")}"
-    (:wait(days), :day(since)) => {
+    (:wait(days), :day(_)) => {
       wait = "{days} full {if days == 1 { "day" } else { "days" }} must pass after {fact}"
-      for day in since..=deadline {
-        if @is_met_by(said, Story { today: day }) {
-          return "{wait}. Try again from {date(day)}, and by the deadline of {date(deadline)}"
-        }
+      if retry_day is some(day) {
+        return "{wait}. Try again from {date(day)}, and by the deadline of {date(deadline)}"
       }
 
       "{wait}, and by then the deadline of {date(deadline)} will have passed"

@@ -106,6 +106,15 @@ spec fn tells_enough(part: Facts, whole: Facts, code: Code, day: Date) -> Bool {
   }
 }
 
+// From this day on, the excerpt rules the code out whenever the whole does.
+spec fn holds_from(part: Facts, whole: Facts, code: Code, day: Date) -> Bool {
+  every later: Date {
+    if epoch_day(later) >= epoch_day(day) and is_possible(code, part, later) {
+      is_possible(code, whole, later)
+    }
+  }
+}
+
 // Leaves out the answers that a correction has made needless. It keeps those that a code depends on
 // before it's ruled out, on any of these days, in the order in which they'd be asked.
 pub fn relevant_facts(codes: [Code], heard: Facts, days: [Date]) -> Facts {
@@ -117,6 +126,11 @@ pub fn relevant_facts(codes: [Code], heard: Facts, days: [Date]) -> Facts {
       is_possible(code, result, day) == is_possible(code, heard, day)
         and qualifies(code, result, day) == qualifies(code, heard, day)
     }
+  }
+
+  // Nor could it disappoint a cardholder who tries again on a later day.
+  claim every day in days {
+    every code in codes { holds_from(result, heard, code, day) }
   }
 
   var relevant = Facts { ..heard, answers: Map() }
