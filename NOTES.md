@@ -31,7 +31,11 @@
 - If midnight passes during a call, the codes are checked again for the new day before it can finish.
 - An answer still counts after another fact is corrected, so it can rule out a code whose earlier
   questions were never asked. The report lists only the answers that a code depends on before it's
-  ruled out, going through the codes and their conditions in the file's order.
+  ruled out, going through the codes and their conditions in the file's order, and then any other
+  that a refusal rests on.
+- A code is refused for one reason. If it fails several conditions, that's the first that waiting
+  won't meet, or else the wait that ends last. Questions that weren't reached may still refuse it
+  when the cardholder tries again.
 - A call that's referred by the interviewer or cut short after midnight also lists the answers that
   mattered on the day that it began.
 - If the editor fails or saves a blank statement, the statement stays as it was. With no editor set,

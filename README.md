@@ -81,6 +81,7 @@ These are proved for any codes, any answers and any date of the call:
 - The reason chosen for a refusal is true: another complaint, a passed deadline, too small an
   amount, or one of the code's own conditions. The day worked out for the end of a wait is the first
   on which it's over, and there is such a day unless it's after the year 9999.
+- If the reason is a wait, none of the answers given stands against the code once that wait is over.
 
 These are proved of a whole call, with any corrections and however the date changes:
 - If it ends with a code, "no code" or "more than one", that's the right verdict for the facts that

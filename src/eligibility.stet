@@ -117,6 +117,51 @@ fn accepts(must: Requirement, answer: Answer, charged: Date, today: Date) -> Boo
   }
 }
 
+// The condition is a wait that's over this many days from today, and no sooner.
+spec fn is_met_in(days_left: Int, condition: Condition, facts: Facts, today: Date) -> Bool {
+  condition.must is :wait_full_days(days)
+    and facts.answers.get(condition.question) is some(:date(since))
+    and full_days_between(since, today) + days_left == days
+}
+
+// The first broken condition that waiting won't meet, or else the wait that ends last.
+fn last_obstacle(code: Code, facts: Facts, today: Date) -> Condition? {
+  claim (result is none) == every each in code.conditions { not is_broken(each, facts, today) }
+  claim if result is some(condition) {
+    code.conditions.has(condition)
+      and is_broken(condition, facts, today)
+      and is_last_obstacle(condition, code, facts)
+  }
+
+  var longest_wait: Condition? = none, most_days_left = 0
+  for i, condition in code.conditions {
+    invariant most_days_left >= 0 and (longest_wait is none) == (most_days_left == 0)
+    invariant if longest_wait is some(wait) {
+      code.conditions.has(wait) and is_met_in(most_days_left, wait, facts, today)
+    }
+
+    invariant every earlier in code.conditions[..i] {
+      every day: Date {
+        if epoch_day(day) >= epoch_day(today) + most_days_left {
+          not is_broken(earlier, facts, day)
+        }
+      }
+    }
+
+    answer = facts.answers.get(condition.question) else continue
+    if accepts(condition.must, answer, facts.transaction.date, today) { continue }
+
+    (:wait_full_days(days), :date(since)) = (condition.must, answer) else return condition
+    days_left = days + 1 - time.days_between(since, today)
+    if days_left > most_days_left {
+      longest_wait = condition
+      most_days_left = days_left
+    }
+  }
+
+  longest_wait
+}
+
 pub fn standing(code: Code, facts: Facts, today: Date) -> Standing {
   claim (result is :qualified) == qualifies(code, facts, today)
   claim (result is :refused(_)) == not is_possible(code, facts, today)
@@ -127,11 +172,7 @@ pub fn standing(code: Code, facts: Facts, today: Date) -> Standing {
   if not code.complaints.has(complaint) { return :refused(:other_complaint) }
   if deadline(code, charged).is_before(today) { return :refused(:deadline_passed) }
   if facts.transaction.amount < code.min_amount { return :refused(:amount_too_small) }
-
-  for condition in code.conditions {
-    answer = facts.answers.get(condition.question) else continue
-    if not accepts(condition.must, answer, charged, today) { return :refused(:unmet(condition)) }
-  }
+  if last_obstacle(code, facts, today) is some(condition) { return :refused(:unmet(condition)) }
 
   if code.conditions.all(condition => facts.answers.has(condition.question)) {
     :qualified

@@ -141,6 +141,10 @@ pub fn ModelCode.qualifies(self, story: Story) -> Bool {
   @remains(story) and @needs.all(need => story.said.has(need.topic))
 }
 
+pub fn ModelCode.is_refused_for(self, topic: Topic, story: Story) -> Bool {
+  @covers(story) and @true_refusals(story).any(reason => reason.contains("\"{topic.name}\""))
+}
+
 // Each reason that could truthfully be given for refusing the code.
 fn ModelCode.true_refusals(self, story: Story) -> List<Text> {
   var reasons = List<Text>()

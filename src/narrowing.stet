@@ -116,7 +116,8 @@ spec fn holds_from(part: Facts, whole: Facts, code: Code, day: Date) -> Bool {
 }
 
 // Leaves out the answers that a correction has made needless. It keeps those that a code depends on
-// before it's ruled out, on any of these days, in the order in which they'd be asked.
+// before it's ruled out, on any of these days, in the order in which they'd be asked, and the one
+// that each refusal rests on.
 pub fn relevant_facts(codes: [Code], heard: Facts, days: [Date]) -> Facts {
   claim is_excerpt(result, heard)
 
@@ -137,7 +138,9 @@ pub fn relevant_facts(codes: [Code], heard: Facts, days: [Date]) -> Facts {
   for d, day in days {
     invariant is_excerpt(relevant, heard)
     invariant every earlier in days[..d] {
-      every code in codes { tells_enough(relevant, heard, code, earlier) }
+      every code in codes {
+        tells_enough(relevant, heard, code, earlier) and holds_from(relevant, heard, code, earlier)
+      }
     }
 
     add_for_day(codes, heard, day, edit relevant)
@@ -150,12 +153,32 @@ fn add_for_day(codes: [Code], heard: Facts, day: Date, edit relevant: Facts) {
   proved require is_excerpt(relevant, heard)
   claim is_excerpt(old relevant, relevant) and is_excerpt(relevant, heard)
   claim every code in codes { tells_enough(relevant, heard, code, day) }
+  claim every code in codes { holds_from(relevant, heard, code, day) }
 
   for i, code in codes {
     invariant every earlier in codes[..i] { tells_enough(relevant, heard, earlier, day) }
 
     add_for_code(code, heard, day, edit relevant)
   }
+
+  // These come last, so as not to upset the order of asking.
+  for i, code in codes {
+    invariant every each in codes { tells_enough(relevant, heard, each, day) }
+    invariant every earlier in codes[..i] { holds_from(relevant, heard, earlier, day) }
+
+    add_obstacle(code, heard, day, edit relevant)
+  }
+}
+
+// A code that's ruled out by a wait may have an answer against it that outlasts the wait.
+fn add_obstacle(code: Code, heard: Facts, day: Date, edit relevant: Facts) {
+  proved require is_excerpt(relevant, heard)
+  claim is_excerpt(old relevant, relevant) and is_excerpt(relevant, heard)
+  claim holds_from(relevant, heard, code, day)
+
+  :refused(:unmet(condition)) = standing(code, heard, day) else return
+  relevant.answers[condition.question] =
+    heard.answers.get(condition.question) else panic("only an answer can break a condition")
 }
 
 fn add_for_code(code: Code, heard: Facts, day: Date, edit relevant: Facts) {

@@ -317,13 +317,15 @@ fn Player.check_report(self, ending: Ending) {
     expect code.qualifies(listed) == code.qualifies(@story)
   }
 
-  // Each answer that's listed was for a code that the earlier ones hadn't ruled out.
+  // Each answer that's listed was for a code that the earlier ones hadn't ruled out, or is a true
+  // reason for refusing one.
   days = if ending is :referred | :cut_short { [0, @story.today] } else { [@story.today; 2] }
   var so_far = Story { ..listed, said: Map() }
   for topic, said in listed.said {
-    expect days.any(today => {
-      @codes.any(code => code.remains(Story { ..so_far, today }) and code.asks_about(topic))
-    })
+    expect days.any(today => @codes.any(code => {
+      (code.remains(Story { ..so_far, today }) and code.asks_about(topic))
+        or code.is_refused_for(topic, Story { ..@story, today })
+    }))
 
     so_far.said[topic] = said
   }
