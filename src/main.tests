@@ -165,6 +165,14 @@ test "an answer that won't do is asked for again" with scenarios {
   })
 }
 
+test "a merchant or a statement that has only invisible spaces is asked for again" with scenarios {
+  at_desk(() => {
+    unseen = "\u{200b}\n"
+    input = never_came.replace("Lamp Shop", unseen + "Lamp Shop") + unseen + statement + finish
+    expect interview_with(input).stdout == straight(never_came)
+  })
+}
+
 test "an amount with a point between its thousands is asked for again" with scenarios {
   at_desk(() => {
     broken = lamp + "3\ny\nn\n"

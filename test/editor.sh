@@ -17,6 +17,9 @@ polish 'sed -i "s/it nvr came/It never came.\nI waited./"' '  It never came.
   I waited.'
 polish 'truncate -s 0' '  it nvr came'
 grep -q "can't be blank" err
+# An editor that writes a byte-order mark leaves one in an emptied file.
+polish 'printf "\357\273\277" >' '  it nvr came'
+grep -q "can't be blank" err
 polish false '  it nvr came'
 grep -q 'The editor failed' err
 polish true '  it nvr came' "$PWD/no-such-folder"
