@@ -46,6 +46,8 @@ pub fn value<T: Owned>(question: Str, hint: Str, read: fn(Str) -> T?) -> T {
 }
 
 pub fn words(question: Str) -> Text {
+  claim if succeeds { not result.is_blank() }
+
   value<Text>(question, "This can't be blank.", typed => if typed.is_empty() {
     none
   } else {

@@ -95,6 +95,9 @@ pub fn conduct(book: Rulebook, zone: Zone) -> (Outcome, Text) {
     result.0.known() is :facts(listed) and is_as_last_given(listed)
   }
 
+  // No call is finished without a statement, whatever the editor did with it.
+  claim result.0.is_cut_short() or not result.1.is_blank()
+
   // These are the only ways to a follow-up question, and each has its own rule.
   claim never uses ask_question except [ask_follow_up, correct]
 
@@ -135,6 +138,7 @@ fn Interview.run(edit self) -> Outcome {
   }
 
   claim if succeeds { is_updated(@heard, old @heard) }
+  claim if succeeds { not @statement.is_blank() }
   claim if succeeds {
     last today_in returned result.today() and is_date_read_last()
   }
@@ -145,6 +149,7 @@ fn Interview.run(edit self) -> Outcome {
   loop {
     invariant is_updated(@heard, old @heard)
     invariant keeps_answers(@heard, old @heard)  // This is for rule 6 in NOTES.md.
+    invariant not @statement.is_blank()
 
     outcome = follow_up(@book, @zone, edit @heard)
     prove is_updated(@heard, old @heard)  // Without this step, the proof takes a minute.

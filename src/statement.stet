@@ -9,6 +9,8 @@ pub fn take_down() -> Text { ask.words("Cardholder's statement") }
 
 // Returns the polished statement, or the same one if the editing goes wrong.
 pub fn polish(statement: Str) -> Text {
+  claim if succeeds and result.is_blank() { statement.is_blank() }
+
   edited = open_editor(statement) catch e { return keep(statement, "The editor failed: {e}.") }
   match edited {
     :saved(text) if unicode.trim(text).is_empty() => keep(statement, "A statement can't be blank.")
