@@ -93,6 +93,7 @@ These are proved of a whole call, with any corrections and however the date chan
   qualifies or is ruled out.
 - Except to correct it, a follow-up is asked only if the interview has no answer to it, and a code
   that no answer so far rules out depends on it. No answer is forgotten.
+- Unless it's cut short, it has a statement that isn't blank, whatever the editor saves.
 - One report is written, and it's made from that call's outcome and statement.
 
 Once its JSON has been read, a codes file is proved to be accepted exactly when it has neither of

@@ -11,6 +11,8 @@ import extra/prompt
 // No answer will come, because of Ctrl-C, a signal or the end of the input.
 pub data Ended {}
 
+type Words = Text where not it.is_blank()
+
 pub fn say(message: Str) { io.print_error(printf.replace_control_chars(message)) }
 
 // Returns none, without asking, if there's no terminal to ask on.
@@ -48,11 +50,7 @@ pub fn value<T: Owned>(question: Str, hint: Str, read: fn(Str) -> T?) -> T {
 pub fn words(question: Str) -> Text {
   claim if succeeds { not result.is_blank() }
 
-  value<Text>(question, "This can't be blank.", typed => if typed.is_empty() {
-    none
-  } else {
-    typed
-  })
+  value<Words>(question, "This can't be blank.", typed => Words.of(typed))
 }
 
 // There's no default, so that a stray Enter can't put words in the cardholder's mouth.

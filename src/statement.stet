@@ -13,8 +13,10 @@ pub fn polish(statement: Str) -> Text {
 
   edited = open_editor(statement) catch e { return keep(statement, "The editor failed: {e}.") }
   match edited {
-    :saved(text) if unicode.trim(text).is_empty() => keep(statement, "A statement can't be blank.")
-    :saved(text) => unicode.trim(text)
+    :saved(text) => {
+      polished = unicode.trim(text)
+      if polished.is_blank() { keep(statement, "A statement can't be blank.") } else { polished }
+    }
     :failed(_) => keep(statement, "The editor failed.")
     :draft_left(draft, _) => keep(statement, "The editor failed, and your draft is in {draft}.")
     :no_editor => {
