@@ -39,7 +39,7 @@
 - A call that's referred by the interviewer or cut short after midnight also lists the answers that
   mattered on the day that it began.
 - If the editor fails or saves a blank statement, the statement stays as it was. With no editor set,
-  the interviewer can type it again.
+  the interviewer can type it again. With no terminal, what the editor prints goes to standard error.
 - A date that the cardholder can't give meets no condition, so a code that needs it is refused.
 - If a call is cut short partway through a question, that question counts as unanswered, or keeps
   its earlier answer if it was being corrected.

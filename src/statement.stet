@@ -31,13 +31,27 @@ fn keep(statement: Str, why: Str) -> Text {
   statement
 }
 
-// The editor has to draw on the terminal, even when the report is going to a file.
+// The editor has to draw on the terminal, even when the report is going to a file. With no
+// terminal, it prints where the questions go.
 fn open_editor(statement: Str) -> user.EditResult {
   terminal.take_over_output(() => run_editor(statement)) catch terminal.NoTerminal(_) {
-    run_editor(statement)
+    with Env = EditorOnStderr {} { run_editor(statement) }
   }
 }
 
 fn run_editor(statement: Str) -> user.EditResult {
   user.any_editor("{statement}\n", io.temp_folder(), ".txt")
+}
+
+// `any_editor` has no option for the editor's output. But it runs the command with sh, so a
+// redirection can be put before the command.
+type EditorOnStderr {}
+
+EditorOnStderr is Env {
+  forward get_hidden, get_any, args, names
+
+  fn get(self, name: Literal) -> Setting? {
+    value = try Env.get(name)
+    if name is "VISUAL" | "EDITOR" and not value.is_blank() { "exec >&2; {value}" } else { value }
+  }
 }
