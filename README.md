@@ -89,8 +89,8 @@ These are proved of a whole call, with any corrections and however the date chan
   the last menu was answered.
 - Unless it's cut short, each fact that it lists is what was answered the last time that it was
   asked for.
-- The answers that a correction has made needless are left out without changing whether any code
-  qualifies or is ruled out.
+- Unless it's cut short, no answer is left out that would change whether a code qualifies or is
+  ruled out, or would rule it out on a later day.
 - Except to correct it, a follow-up is asked only if the interview has no answer to it, and a code
   that no answer so far rules out depends on it. No answer is forgotten.
 - Unless it's cut short, it has a statement that isn't blank, whatever the editor saves.
@@ -107,7 +107,8 @@ The proofs stop at the words and at the clock. These are only tested:
   were chosen, and that it leaves out needless answers.
 - That a call is referred by the interviewer or cut short only when that happened, and that one
   that's cut short lists what's known.
-- The terminal's menus, signals and the editor.
+- That the statement is the one that was last typed or saved.
+- The terminal's menus, signals and the editor, and that the editor prints nothing into the report.
 
 Besides fixed calls, the tests play whole random calls on random codes files, with corrections,
 midnights and dropped lines (src/player.tests). A separate plain model judges each question and each
@@ -115,5 +116,6 @@ line of the report (src/model.tests). The sample's codes, with their fifteen day
 a model of their own.
 
 A few things are checked as it runs, and would stop it with a panic and no report: that an id which
-it looks up is in the codes file, that a code which is still open has a question left, that only a
-date breaks a wait, and that a deadline isn't after the year 9999.
+it looks up is in the codes file, that a code which is still open has a question left, that only an
+answer breaks a condition and only a date breaks a wait, and that a deadline isn't after the year
+9999.

@@ -6,7 +6,7 @@ import ./facts {
   Answer, Facts, Opening, Transaction, read_amount, read_date_answer, read_transaction_date,
 }
 import ./eligibility { is_possible, qualifies }
-import ./narrowing { depends_on, is_excerpt, is_only_fit }
+import ./narrowing { depends_on, is_excerpt, is_only_fit, stands_in_for }
 import ./report { Known, Outcome, Reason, Referral }
 import ./rulebook { Code, Rulebook }
 import ./statement
@@ -45,6 +45,10 @@ spec fn is_justified(outcome: Outcome, codes: [Code]) -> Bool {
 
 spec fn lists_only(outcome: Outcome, heard: Facts) -> Bool {
   outcome.known() is :facts(listed) and is_excerpt(listed, heard)
+}
+
+spec fn lists_enough(outcome: Outcome, heard: Facts, codes: [Code]) -> Bool {
+  outcome.known() is :facts(listed) and stands_in_for(listed, heard, codes, outcome.today())
 }
 
 // Each fact is what was answered the last time that it was asked for.
@@ -137,6 +141,7 @@ fn Interview.run(edit self) -> Outcome {
     is_justified(result, @book.codes) and lists_only(result, @heard)
   }
 
+  claim if succeeds { lists_enough(result, @heard, @book.codes) }
   claim if succeeds { is_updated(@heard, old @heard) }
   claim if succeeds { not @statement.is_blank() }
   claim if succeeds {
@@ -170,6 +175,7 @@ fn Interview.run(edit self) -> Outcome {
 // deadline passed at midnight.
 fn Interview.refer(self, reason: Reason) -> Outcome {
   claim result is :referred(referral) and referral.reason == reason and lists_only(result, @heard)
+  claim lists_enough(result, @heard, @book.codes)
   claim last today_in returned result.today()
 
   today = today_in(@zone)
@@ -183,6 +189,7 @@ fn follow_up(book: Rulebook, zone: Zone, edit heard: Facts) -> Outcome {
     is_justified(result, book.codes) and lists_only(result, heard)
   }
 
+  claim if succeeds { lists_enough(result, heard, book.codes) }
   claim if succeeds { is_updated(heard, old heard) }
   claim keeps_answers(heard, old heard)
 
@@ -210,6 +217,7 @@ fn conclude(book: Rulebook, heard: Facts, today: Date) -> Outcome {
   }
 
   claim is_justified(result, book.codes) and lists_only(result, heard) and result.today() == today
+  claim lists_enough(result, heard, book.codes)
 
   facts = narrowing.relevant_facts(book.codes, heard, [today])
   match narrowing.next_step(book.codes, facts, today) {

@@ -115,24 +115,23 @@ spec fn holds_from(part: Facts, whole: Facts, code: Code, day: Date) -> Bool {
   }
 }
 
+// Nothing that's left out could change where a code stands, or disappoint a cardholder who tries
+// again on a later day.
+pub spec fn stands_in_for(part: Facts, whole: Facts, codes: [Code], day: Date) -> Bool {
+  every code in codes {
+    is_possible(code, part, day) == is_possible(code, whole, day)
+      and qualifies(code, part, day) == qualifies(code, whole, day)
+      and holds_from(part, whole, code, day)
+  }
+}
+
 // Leaves out the answers that a correction has made needless. It keeps those that a code depends on
 // before it's ruled out, on any of these days, in the order in which they'd be asked, and the one
 // that each refusal rests on.
 pub fn relevant_facts(codes: [Code], heard: Facts, days: [Date]) -> Facts {
   claim is_excerpt(result, heard)
 
-  // Nothing that's left out could change where a code stands.
-  claim every day in days {
-    every code in codes {
-      is_possible(code, result, day) == is_possible(code, heard, day)
-        and qualifies(code, result, day) == qualifies(code, heard, day)
-    }
-  }
-
-  // Nor could it disappoint a cardholder who tries again on a later day.
-  claim every day in days {
-    every code in codes { holds_from(result, heard, code, day) }
-  }
+  claim every day in days { stands_in_for(result, heard, codes, day) }
 
   var relevant = Facts { ..heard, answers: Map() }
   for d, day in days {
