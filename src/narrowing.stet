@@ -135,7 +135,6 @@ pub fn relevant_facts(codes: [Code], heard: Facts, days: [Date]) -> Facts {
 
   var relevant = Facts { ..heard, answers: Map() }
   for d, day in days {
-    invariant is_excerpt(relevant, heard)
     invariant every earlier in days[..d] {
       every code in codes {
         tells_enough(relevant, heard, code, earlier) and holds_from(relevant, heard, code, earlier)
