@@ -10,7 +10,17 @@
   The deadline counts from the transaction, so the code can never be used. The referral says so.
 - **Does an answer still count once the complaint is corrected?** It does. If the merchant wasn't
   contacted about a broken lamp, that also holds for a lamp that never came, and isn't asked again.
-  The report lists it, and the interviewer can correct it.
+  The report lists it, and the interviewer can correct it. The same goes for any correction, so in
+  the sample a receipt for paying another way (P2) then passes for one that shows a wrong amount
+  (P3). The issuer can give each code its own question, or the console could ask again.
+- **May a delivery be promised, or goods be sent back, before the transaction?** It's accepted, as a
+  card may be charged late. But then a mistyped year skips the wait: for a charge on 2027-01-02, a
+  promise for 2026-01-06 gets C1 at once. The console could ask to confirm such a date.
+- **Should a codes file with look-alikes, or with no codes, be refused?** It's accepted. Two choices
+  with the same wording can lead to different codes from facts that read the same, "C1 " counts as
+  another code than "C1", and with no codes every call is referred.
+- **What should become of a report that can't be written,** as on a full disk? The console says so
+  and exits with 3, and the call has to be taken again. It could show the report on the screen.
 
 ## Rules that must always hold
 1. An interview ends with exactly one code or an explicit referral, never both and never neither.
@@ -25,7 +35,10 @@
 - A code can still be filed on the day of its deadline.
 - "Today" is the date in the machine's time zone. A transaction can't be dated later.
 - An amount is above zero, with at most two decimal places, and has no sign, comma or currency.
-- The merchant and the statement can't be blank, and a yes-or-no question has no default.
+- The merchant, the statement and the reason for a referral can't be blank, which includes having
+  only zero-width spaces. A yes-or-no question has no default.
+- Enter ends the statement. For more lines, use the editor, or paste them into a terminal that marks
+  what's pasted.
 - Control characters are printed as U+FFFD, and the statement is indented, so that nothing typed
   can pass for a line of the report.
 - If midnight passes during a call, the codes are checked again for the new day before it can finish.
@@ -40,6 +53,8 @@
   mattered on the day that it began.
 - If the editor fails or saves a blank statement, the statement stays as it was. With no editor set,
   the interviewer can type it again. With no terminal, what the editor prints goes to standard error.
+- If the editor fails or the call is cut short after an edit was saved, the edit is left in the
+  temporary folder. The screen names that file, and the report doesn't.
 - A date that the cardholder can't give meets no condition, so a code that needs it is refused.
 - If a call is cut short partway through a question, that question counts as unanswered, or keeps
   its earlier answer if it was being corrected.
