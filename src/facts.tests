@@ -6,9 +6,14 @@ test "an amount is exact and above zero" {
   expect read_amount("9".repeat(30)) is none
 }
 
-test "an amount is read as it's written, or refused if it has more places than cents" (whole: u32) {
+test "an amount is read as it's written, or refused if it has more places than cents" (
+  whole: u32,
+  are_zeros: [Bool; 6],
+) {
   var digits = ""
-  for _ in 0..each(0..=6) { digits.add(each("0", "5")) }
+  for is_zero in are_zeros[..each(0..=6)] {
+    digits.add(if is_zero { "0" } else { "5" })
+  }
 
   cents = Int(whole) * 100 + (digits.pad_end(2, '0').to_int() else panic("those are digits"))
   expected: Money? = if digits.size <= 2 and cents > 0 { Money.units(cents) } else { none }
