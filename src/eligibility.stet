@@ -45,7 +45,7 @@ pub spec fn qualifies(code: Code, facts: Facts, today: Date) -> Bool {
 pub type Refusal = other_complaint | deadline_passed | amount_too_small | unmet(Condition)
 
 // Once waiting has met this condition, no answer that was given stands against the code.
-pub spec fn is_last_obstacle(condition: Condition, code: Code, facts: Facts) -> Bool {
+spec fn is_last_obstacle(condition: Condition, code: Code, facts: Facts) -> Bool {
   every day: Date {
     if is_met(condition, facts, day) {
       every other in code.conditions { not is_broken(other, facts, day) }
