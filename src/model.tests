@@ -141,6 +141,18 @@ pub fn ModelCode.qualifies(self, story: Story) -> Bool {
   @remains(story) and @needs.all(need => story.said.has(need.topic))
 }
 
+// The query that this day has to bring when it's typed for the topic, if any.
+pub fn query(codes: [ModelCode], story: Story, topic: Topic, day: Int) -> Text? {
+  others = Story { ..story, said: story.said.filter((each, _) => each != topic) }
+  is_waited_on = codes.any(code => {
+    code.remains(others) and code.needs.any(need => need.topic == topic and need.must is :wait(_))
+  })
+
+  if day >= story.charged or not is_waited_on { return none }
+  distance: Text = if day == story.charged - 1 { "1 day" } else { "{story.charged - day} days" }
+  "That is {distance} before the transaction. Is it right?"
+}
+
 pub fn ModelCode.is_refused_for(self, topic: Topic, story: Story) -> Bool {
   @covers(story) and @true_refusals(story).any(reason => reason.contains("\"{topic.name}\""))
 }

@@ -213,25 +213,34 @@ fn Player.say_something(edit self, topic: Topic, prompt: Prompt) -> Said {
       @choose(prompt, color.name.upper_ascii())
       :color(color)
     }
-    :sent => @say_a_date()
+    :sent => @say_a_date(topic)
     :promised => {
       @type_line(if is_yes { "y" } else { "n" })
       if not is_yes { return :no_day }
       expect @next_prompt().question == "Ask promised (YYYY-MM-DD or ?):"
-      @say_a_date()
+      @say_a_date(topic)
     }
   }
 }
 
-fn Player.say_a_date(edit self) -> Said {
-  if @rng.below(10) == 0 {
-    @type_line("?")
-    return :forgotten
-  }
+// A query that the model doesn't call for would fail the check on the next prompt.
+fn Player.say_a_date(edit self, topic: Topic) -> Said {
+  loop {
+    if @rng.below(10) == 0 {
+      @type_line("?")
+      return :forgotten
+    }
 
-  day = @story.today + 1 - @rng.below(7)
-  @type_line("{date(day)}")
-  :day(day)
+    day = @story.today + 1 - @rng.below(7)
+    @type_line("{date(day)}")
+    query = model.query(@codes, @story, topic, day) else return :day(day)
+    expect @next_prompt().question == "{query} [y/n]"
+
+    is_right = @rng.below(3) > 0
+    @type_line(if is_right { "y" } else { "n" })
+    if is_right { return :day(day) }
+    expect @next_prompt().question == "Ask {topic.name} (YYYY-MM-DD or ?):"
+  }
 }
 
 // Once the questions stop, nothing may be left open, unless two codes qualify already.
