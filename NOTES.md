@@ -13,9 +13,6 @@
   The report lists it, and the interviewer can correct it. The same goes for any correction, so in
   the sample a receipt for paying another way (P2) then passes for one that shows a wrong amount
   (P3). The issuer can give each code its own question, or the console could ask again.
-- **May a delivery be promised, or goods be sent back, before the transaction?** It's accepted, as a
-  card may be charged late. But then a mistyped year skips the wait: for a charge on 2027-01-02, a
-  promise for 2026-01-06 gets C1 at once. The console could ask to confirm such a date.
 - **Should a codes file with look-alikes, or with no codes, be refused?** It's accepted. Two choices
   with the same wording can lead to different codes from facts that read the same, "C1 " counts as
   another code than "C1", and with no codes every call is referred.
@@ -30,6 +27,9 @@
    whose deadline has passed is refused.
 5. A cardholder who qualifies for just one code is offered that code.
 6. No question is asked that no remaining code depends on, and none twice, except to correct it.
+7. A date that calls for the query is never taken without the interviewer's yes. It calls for one
+   if it's typed for a follow-up, is before the transaction, and a code that the other facts don't
+   rule out has a wait on it.
 
 ## Other rules
 - A code can still be filed on the day of its deadline.
@@ -57,4 +57,4 @@
   temporary folder. The screen names that file, and the report doesn't.
 - A date that the cardholder can't give meets no condition, so a code that needs it is refused.
 - If a call is cut short partway through a question, that question counts as unanswered, or keeps
-  its earlier answer if it was being corrected.
+  its earlier answer if it was being corrected. The query about a date is part of its question.

@@ -15,6 +15,14 @@ report. On a terminal, choose from a menu with the arrow keys or by typing a few
 finishing, you can correct any fact, polish the statement in the editor that VISUAL or EDITOR names,
 or refer the call yourself. Ctrl-C ends the call with a referral that has what's known so far.
 
+A mistyped year could skip a wait. So when you type a follow-up date that's before the transaction,
+and a code that the other facts don't rule out has a wait on it, you're asked: "That is 361 days
+before the transaction. Is it right?" Yes keeps the date, and no asks for it again. This has two
+limits:
+- The query comes only when that date is typed, at first or as a correction. Correcting some other
+  fact brings none, even if the date is then before the transaction, or then starts a wait.
+- A wrong date on or after the transaction isn't noticed.
+
 Without a terminal, it reads one answer a line, and the menus are numbered:
 
     printf '%s\n' "$(date +%F)" 49.90 'Lamp Shop' 2 1 y 'I was charged twice.' 1 |

@@ -180,3 +180,17 @@ pub fn standing(code: Code, facts: Facts, today: Date) -> Standing {
     :open
   }
 }
+
+// A date before the transaction can be true, but it can also be a mistyped year, which would skip
+// a wait. An earlier answer to the question doesn't count, as it's being replaced.
+pub fn needs_query(date: Date, question: Str, codes: [Code], heard: Facts, today: Date) -> Bool {
+  if not date.is_before(heard.transaction.date) { return false }
+
+  var others = heard
+  others.answers.swap_remove(question)
+  codes.any(code => waits_on(code, question) and standing(code, others, today) is not :refused(_))
+}
+
+fn waits_on(code: Code, question: Str) -> Bool {
+  code.conditions.any(each => each.question == question and each.must is :wait_full_days(_))
+}

@@ -5,7 +5,7 @@ import ./ask
 import ./facts {
   Answer, Facts, Opening, Transaction, read_amount, read_date_answer, read_transaction_date,
 }
-import ./eligibility { is_possible, qualifies }
+import ./eligibility { is_possible, needs_query, qualifies }
 import ./narrowing { depends_on, is_excerpt, is_only_fit, stands_in_for }
 import ./report { Known, Outcome, Reason, Referral }
 import ./rulebook { Code, Rulebook }
@@ -199,16 +199,16 @@ fn follow_up(book: Rulebook, zone: Zone, edit heard: Facts) -> Outcome {
     today = today_in(zone)
     :ask(id) =
       narrowing.next_step(book.codes, heard, today) else return conclude(book, heard, today)
-    ask_follow_up(book, id, today, edit heard)
+    ask_follow_up(book, zone, id, today, edit heard)
   }
 }
 
 // The question has to be new, and to matter to a code that nothing heard so far rules out.
-fn ask_follow_up(book: Rulebook, id: Str, today: Date, edit heard: Facts) {
+fn ask_follow_up(book: Rulebook, zone: Zone, id: Str, today: Date, edit heard: Facts) {
   proved require not heard.answers.has(id)
   proved require any code in book.codes { is_possible(code, heard, today) and depends_on(code, id) }
 
-  heard.answers[id] = ask_question(book, id)
+  heard.answers[id] = ask_question(book, id, zone, heard)
 }
 
 fn conclude(book: Rulebook, heard: Facts, today: Date) -> Outcome {
@@ -264,7 +264,7 @@ fn correct(book: Rulebook, zone: Zone, decided_on: Date, edit heard: Facts) {
     4 => heard.complaint = ask_complaint(book)
     position => {
       id = shown.answers.keys()[position - 5]
-      heard.answers[id] = ask_question(book, id)
+      heard.answers[id] = ask_question(book, id, zone, heard)
     }
   }
 }
@@ -287,21 +287,34 @@ fn ask_complaint(book: Rulebook) -> Text? {
   book.complaints.keys().get(ask.menu("What does the cardholder say happened?", choices))
 }
 
-fn ask_question(book: Rulebook, id: Str) -> Answer {
+fn ask_question(book: Rulebook, id: Str, zone: Zone, heard: Facts) -> Answer {
   question = book.question(id)
   match question.answer {
     :yes_no => if ask.yes_or_no(question.ask) { :yes } else { :no }
     :menu(choices) => :choice(choices.keys()[ask.menu(question.ask, choices.values())])
-    :date => ask_any_date(question.ask)
+    :date => ask_any_date(book, id, zone, heard)
     :date_if(is_there_one) => if ask.yes_or_no(is_there_one) {
-      ask_any_date(question.ask)
+      ask_any_date(book, id, zone, heard)
     } else {
       :no_date
     }
   }
 }
 
-fn ask_any_date(question: Str) -> Answer {
+fn ask_any_date(book: Rulebook, id: Str, zone: Zone, heard: Facts) -> Answer {
   hint = "Give a date such as 2027-03-01, or ? if the cardholder doesn't know it."
-  ask.value("{question} (YYYY-MM-DD or ?)", hint, read_date_answer)
+  loop {
+    answer = ask.value("{book.question(id).ask} (YYYY-MM-DD or ?)", hint, read_date_answer)
+    :date(date) = answer else return answer
+
+    // Midnight may have passed while the date was typed, and brought a code back.
+    if not needs_query(date, id, book.codes, heard, today_in(zone)) { return answer }
+    if query_date(date, heard.transaction.date) { return answer }
+  }
+}
+
+// Returns true if the interviewer says that the date is right.
+fn query_date(date: Date, charged: Date) -> Bool {
+  distance = time.days_between(date, charged).with_noun("day", "days")
+  ask.yes_or_no("That is {distance} before the transaction. Is it right?")
 }
