@@ -101,6 +101,8 @@ These are proved of a whole call, with any corrections and however the date chan
   ruled out, or would rule it out on a later day.
 - Except to correct it, a follow-up is asked only if the interview has no answer to it, and a code
   that no answer so far rules out depends on it. No answer is forgotten.
+- A follow-up date that calls for the query is taken only after a yes to it, and no other date is
+  queried. That's judged on the last date read from the clock.
 - Unless it's cut short, it has a statement that isn't blank, whatever the editor saves.
 - One report is written, and it's made from that call's outcome and statement.
 
@@ -111,6 +113,8 @@ The proofs stop at the words and at the clock. These are only tested:
 - Reading the file's JSON, turning what's typed into answers, and which fact a choice in the menu of
   corrections asks for again.
 - Turning the clock's time into today's date.
+- The query's wording, that the clock is read for it after the date is typed, and that a no asks for
+  just the date again.
 - The report's wording, including that it spells out the code, the deadline and the reasons that
   were chosen, and that it leaves out needless answers.
 - That a call is referred by the interviewer or cut short only when that happened, and that one

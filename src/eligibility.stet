@@ -181,9 +181,33 @@ pub fn standing(code: Code, facts: Facts, today: Date) -> Standing {
   }
 }
 
+// Nothing stands against the code, unless it's the answer to this question.
+spec fn is_otherwise_possible(code: Code, question: Str, facts: Facts, today: Date) -> Bool {
+  is_possible(Code { ..code, conditions: [] }, facts, today)
+    and every condition in code.conditions {
+      condition.question == question or not is_broken(condition, facts, today)
+    }
+}
+
+pub spec fn could_skip_a_wait(
+  date: Date,
+  question: Str,
+  codes: [Code],
+  facts: Facts,
+  today: Date,
+) -> Bool {
+  epoch_day(date) < epoch_day(facts.transaction.date) and any code in codes {
+    is_otherwise_possible(code, question, facts, today) and any condition in code.conditions {
+      condition.question == question and condition.must is :wait_full_days(_)
+    }
+  }
+}
+
 // A date before the transaction can be true, but it can also be a mistyped year, which would skip
 // a wait. An earlier answer to the question doesn't count, as it's being replaced.
 pub fn needs_query(date: Date, question: Str, codes: [Code], heard: Facts, today: Date) -> Bool {
+  claim result == could_skip_a_wait(date, question, codes, heard, today)
+
   if not date.is_before(heard.transaction.date) { return false }
 
   var others = heard

@@ -5,7 +5,7 @@ import ./ask
 import ./facts {
   Answer, Facts, Opening, Transaction, read_amount, read_date_answer, read_transaction_date,
 }
-import ./eligibility { is_possible, needs_query, qualifies }
+import ./eligibility { could_skip_a_wait, is_possible, needs_query, qualifies }
 import ./narrowing { depends_on, is_excerpt, is_only_fit, stands_in_for }
 import ./report { Known, Outcome, Reason, Referral }
 import ./rulebook { Code, Rulebook }
@@ -88,6 +88,21 @@ spec fn is_date_read_last() -> Bool {
   after ask.menu returned _ { today_in returned _ }
     and after ask.words returned _ { today_in returned _ }
     and after ask_question returned _ { today_in returned _ }
+}
+
+// If the answer is a date that could skip a wait, the interviewer has said that it's right.
+spec fn is_safe_to_take(answer: Answer, id: Str, codes: [Code], heard: Facts) -> Bool {
+  if answer is :date(date) {
+    last today_in returned today
+      and (not could_skip_a_wait(date, id, codes, heard, today)
+        or last query_date(date, heard.transaction.date) returned true)
+  }
+}
+
+spec fn is_safely_changed(facts: Facts, earlier: Facts, codes: [Code]) -> Bool {
+  every id, answer in facts.answers {
+    earlier.answers.get(id) == answer or is_safe_to_take(answer, id, codes, earlier)
+  }
 }
 
 // Holds the interview, and returns its outcome and the cardholder's statement.
@@ -207,6 +222,8 @@ fn follow_up(book: Rulebook, zone: Zone, edit heard: Facts) -> Outcome {
 fn ask_follow_up(book: Rulebook, zone: Zone, id: Str, today: Date, edit heard: Facts) {
   proved require not heard.answers.has(id)
   proved require any code in book.codes { is_possible(code, heard, today) and depends_on(code, id) }
+  claim if succeeds { is_safely_changed(heard, old heard, book.codes) }
+  claim if fails { heard == old heard }
 
   heard.answers[id] = ask_question(book, id, zone, heard)
 }
@@ -253,6 +270,8 @@ fn review(book: Rulebook, outcome: Outcome) -> Action {
 fn correct(book: Rulebook, zone: Zone, decided_on: Date, edit heard: Facts) {
   claim if succeeds { is_updated(heard, old heard) }
   claim keeps_answers(heard, old heard)
+  claim if succeeds { is_safely_changed(heard, old heard, book.codes) }
+  claim if fails { heard == old heard }
 
   shown = narrowing.relevant_facts(book.codes, heard, [decided_on])
   lines = report.fact_lines(book, shown, today_in(zone))
@@ -302,6 +321,11 @@ fn ask_question(book: Rulebook, id: Str, zone: Zone, heard: Facts) -> Answer {
 }
 
 fn ask_any_date(book: Rulebook, id: Str, zone: Zone, heard: Facts) -> Answer {
+  claim if succeeds { is_safe_to_take(result, id, book.codes, heard) }
+  claim before query_date(date, _) {
+    last today_in returned today and could_skip_a_wait(date, id, book.codes, heard, today)
+  }
+
   hint = "Give a date such as 2027-03-01, or ? if the cardholder doesn't know it."
   loop {
     answer = ask.value("{book.question(id).ask} (YYYY-MM-DD or ?)", hint, read_date_answer)
@@ -315,6 +339,8 @@ fn ask_any_date(book: Rulebook, id: Str, zone: Zone, heard: Facts) -> Answer {
 
 // Returns true if the interviewer says that the date is right.
 fn query_date(date: Date, charged: Date) -> Bool {
+  claim if succeeds { last ask.yes_or_no returned result }
+
   distance = time.days_between(date, charged).with_noun("day", "days")
   ask.yes_or_no("That is {distance} before the transaction. Is it right?")
 }
