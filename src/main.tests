@@ -513,6 +513,36 @@ test "correcting another fact brings no query" with scenarios {
   })
 }
 
+const charged_wrongly = "2027-01-07\n49.90\nLamp Shop\n2\n"
+
+// Corrects the error in the charge to "The amount isn't the one agreed".
+const to_wrong_amount = "2\n6\n3\n"
+
+test "proof of another payment doesn't pass for a receipt with the agreed amount" with scenarios {
+  in_january(() => {
+    paid_otherwise = charged_wrongly + "2\ny\ny\n"
+    expect straight(paid_otherwise).starts_with("Code: P2")
+    result = interview_with(paid_otherwise + statement + to_wrong_amount + "n\n" + finish)
+    expect verdict(result) == "Referral: no code's conditions are met" and result.exit_code == 0
+    expect listed_facts(result.stdout)[4..]
+      == ["Error in the charge: The amount isn't the one agreed", "Receipt for agreed amount: no"]
+
+    expect listed_facts(straight(paid_otherwise)).has("Proof of other payment: yes")
+    expect result.stderr.lines().filter(line => line.starts_with("Does the cardholder have")) == [
+      "Does the cardholder have proof of the other payment? [y/n]",
+      "Does the cardholder have a receipt that shows the agreed amount? [y/n]",
+    ]
+  })
+}
+
+test "having no proof of another payment doesn't refuse a wrong amount" with scenarios {
+  in_january(() => {
+    input = charged_wrongly + "2\nn\n" + statement + to_wrong_amount + "y\n" + finish
+    expect interview_with(input).stdout
+      .starts_with("Code: P3 (Incorrect amount)\nFiling deadline: 2027-04-07\n")
+  })
+}
+
 test "with no editor, the statement can be kept or typed again" with scenarios {
   at_desk(() => {
     polish = never_came + statement + "3\n"
