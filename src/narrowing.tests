@@ -63,7 +63,8 @@ data Story {
   channel: Channel,
   contacted: Bool,
   one_purchase: Bool,
-  has_receipt: Bool,
+  can_show_payment: Bool,
+  can_show_amount: Bool,
   refund_promised: Bool,
   card_shared: Bool,
 }
@@ -83,8 +84,8 @@ fn Story.expected(self) -> Str {
     :canceled if @canceled == :subscription and @canceled_on < 0 => "C3"
     :canceled if @canceled == :order and @refund_promised and @has_waited(@canceled_on) => "C4"
     :wrong_charge if @error == :twice and @one_purchase and @age <= 90 => "P1"
-    :wrong_charge if @error == :paid_otherwise and @has_receipt and @contacted => "P2"
-    :wrong_charge if @error == :amount and @has_receipt and @age <= 90 => "P3"
+    :wrong_charge if @error == :paid_otherwise and @can_show_payment and @contacted => "P2"
+    :wrong_charge if @error == :amount and @can_show_amount and @age <= 90 => "P3"
     :not_mine if not @card_shared => if @channel == :in_person { "F1" } else { "F2" }
     else => "none"
   }
@@ -110,7 +111,7 @@ fn Story.answer(self, question: Str) -> Answer {
     "channel" => :choice(@channel.name)
     "merchant_contacted" => said(@contacted)
     "one_purchase" => said(@one_purchase)
-    "has_receipt" => said(@has_receipt)
+    "has_receipt" => said(if @error == :amount { @can_show_amount } else { @can_show_payment })
     "refund_promised" => said(@refund_promised)
     "card_shared" => said(@card_shared)
     else => panic("codes.json has no other question")
@@ -128,4 +129,38 @@ test "the sample codes agree with a plain model, in either order" (story: Story)
       expect steps.last() == told.expected()
     }
   }
+}
+
+// An answer outlives a correction, so a question that two codes share has to mean one thing.
+test "a wrong choice in the sample's menus, once corrected, doesn't change the code" (
+  story: Story,
+) {
+  codes = samples.book().codes
+  today = after_charge(story.age)
+  for misheard in story.with_each_choice() {
+    asked = narrow(codes, lamp(misheard.complaint.name, []), today, id => misheard.answer(id))
+    for told in story.with_each_choice() {
+      kept = asked[..asked.size - 1].map(id => {
+        (
+          id,
+          if id is "charge_error" | "canceled_what" {
+            told.answer(id)
+          } else {
+            misheard.answer(id)
+          },
+        )
+      })
+
+      steps = narrow(codes, lamp(told.complaint.name, kept), today, id => told.answer(id))
+      expect steps.last() == told.expected()
+    }
+  }
+}
+
+// The same cardholder, with each choice in the menus that come before a shared question.
+fn Story.with_each_choice(self) -> List<Story> {
+  story = Story { ..self, is_small: false }
+  Complaint.all.map(complaint => Story { ..story, complaint })
+    + ChargeError.all.map(error => Story { ..story, complaint: :wrong_charge, error })
+    + Canceled.all.map(canceled => Story { ..story, complaint: :canceled, canceled })
 }
