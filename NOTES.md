@@ -10,9 +10,7 @@
   The deadline counts from the transaction, so the code can never be used. The referral says so.
 - **Does an answer still count once the complaint is corrected?** It does. If the merchant wasn't
   contacted about a broken lamp, that also holds for a lamp that never came, and isn't asked again.
-  The report lists it, and the interviewer can correct it. The same goes for any correction, so in
-  the sample a receipt for paying another way (P2) then passes for one that shows a wrong amount
-  (P3). The issuer can give each code its own question, or the console could ask again.
+  The report lists it, and the interviewer can correct it.
 - **Should a codes file with look-alikes, or with no codes, be refused?** It's accepted. Two choices
   with the same wording can lead to different codes from facts that read the same, "C1 " counts as
   another code than "C1", and with no codes every call is referred.

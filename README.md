@@ -66,6 +66,11 @@ codes.json is a made-up sample, and not any card network's rules. The file has t
 | `"date"` | `{"wait_full_days": 15}` or `"be_before_transaction"` |
 | `{"date_if": "Was there one?"}` | The same. If there's no such date, there's nothing to wait for, and it isn't before the transaction |
 
+Codes may share a question only if it means the same for each. An answer still counts after any
+other fact is corrected, so it passes from one code to another without being asked for again. That's
+why the sample asks separately for proof of another payment and for a receipt that shows the
+agreed amount.
+
 These mistakes stop the program before the first question:
 - A name that's unknown, missing or repeated, a value of the wrong kind, blank wording or an empty
   menu.

@@ -31,9 +31,14 @@
       "fact": "One purchase",
       "answer": "yes_no"
     },
-    "has_receipt": {
-      "ask": "Does the cardholder have a receipt that shows it?",
-      "fact": "Has a receipt",
+    "payment_proof": {
+      "ask": "Does the cardholder have proof of the other payment?",
+      "fact": "Proof of other payment",
+      "answer": "yes_no"
+    },
+    "amount_receipt": {
+      "ask": "Does the cardholder have a receipt that shows the agreed amount?",
+      "fact": "Receipt for agreed amount",
       "answer": "yes_no"
     },
     "return_date": {
@@ -134,7 +139,7 @@
       "window_days": 120,
       "conditions": [
         {"question": "charge_error", "must": {"be_one_of": ["paid_otherwise"]}},
-        {"question": "has_receipt", "must": "be_yes"},
+        {"question": "payment_proof", "must": "be_yes"},
         {"question": "merchant_contacted", "must": "be_yes"}
       ]
     },
@@ -145,7 +150,7 @@
       "window_days": 90,
       "conditions": [
         {"question": "charge_error", "must": {"be_one_of": ["amount"]}},
-        {"question": "has_receipt", "must": "be_yes"}
+        {"question": "amount_receipt", "must": "be_yes"}
       ]
     },
     {

@@ -578,7 +578,7 @@ test "a terminal's menus give the same report as plain lines" with scenarios {
     reply(desk, "Something else", "\u{1b}")
     reply(desk, "Choose one", "twice\r")
     reply(desk, "It was also paid another way", "\u{1b}[B\r")
-    reply(desk, "have a receipt", "\ry\r")
+    reply(desk, "proof of the other payment", "\ry\r")
     reply(desk, "contacted the merchant", "y\r")
     reply(desk, "statement", "I paid in cash.\r")
     reply(desk, "Finish with code P2", "\r")

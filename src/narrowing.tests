@@ -111,7 +111,8 @@ fn Story.answer(self, question: Str) -> Answer {
     "channel" => :choice(@channel.name)
     "merchant_contacted" => said(@contacted)
     "one_purchase" => said(@one_purchase)
-    "has_receipt" => said(if @error == :amount { @can_show_amount } else { @can_show_payment })
+    "payment_proof" => said(@can_show_payment)
+    "amount_receipt" => said(@can_show_amount)
     "refund_promised" => said(@refund_promised)
     "card_shared" => said(@card_shared)
     else => panic("codes.json has no other question")

@@ -55,7 +55,7 @@ test "a code's conditions can't contradict each other" {
 test "conditions that agree may share a question" {
   expect mistake_with([
     ("card_shared", `"be_no"`),
-    ("has_receipt", `"be_yes"`),
+    ("payment_proof", `"be_yes"`),
     ("channel", `{"be_one_of": ["in_person", "phone"]}`),
     ("cancel_date", `"be_before_transaction"`),
     ("cancel_date", `{"wait_full_days": 200}`),
@@ -75,13 +75,13 @@ test "a code is listed once" {
 
 test "a mistake in the JSON is reported with its place" {
   expect mistake_after("min_amount", "minimum")
-    == `"codes[1]": line 93: the name at column 7 isn't allowed here`
+    == `"codes[1]": line 98: the name at column 7 isn't allowed here`
   expect mistake_after(`"window_days": 90`, `"window_days": -1`)
     == `"codes[4].window_days": must be 0 to 36500`
   expect mistake_after(`["twice"]`, "[]")
     == `"codes[4].conditions[0].must.be_one_of": can't be empty`
   expect mistake_after(`"Duplicate charge"`, `" "`) == `"codes[4].title": can't be blank`
-  expect mistake_after(`"has_receipt": {`, `"one_purchase": {`)
+  expect mistake_after(`"payment_proof": {`, `"one_purchase": {`)
     == `"questions.*, line 38": appears twice`
 }
 
