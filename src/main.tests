@@ -229,12 +229,18 @@ test "today is the desk's own date" with scenarios {
   })
 }
 
-test "a report that can't be written is an error" with scenarios {
+test "a report that can't be written is an error, and is shown with the questions" with scenarios {
+  input = each(never_came + statement + finish, never_came + statement + refer + "Odd\n", lamp, "")
   at_desk(() => {
     desk = start_command("codes")
     desk.close_output()
-    desk.type_text(never_came + statement + finish)
+    desk.type_text(input)
+    desk.close_input()
     expect desk.wait_for_exit(1m) == 3
+
+    written = interview_with(input)
+    why = `intake: the report couldn't be written: "standard output": it's closed`
+    expect desk.stderr() == "{written.stderr}{why}\n{written.stdout}"
   })
 }
 
