@@ -30,11 +30,20 @@ fn take_call(book: rulebook.Rulebook, local_zone: zone.Zone) -> u8 {
   }
 
   (outcome, statement) = interview.conduct(book, local_zone)
-  as_cleanup(() => io.write_stdout(report.text(book, outcome, statement))) catch e {
+  print_report(report.text(book, outcome, statement), if outcome.is_cut_short() { 1 } else { 0 })
+}
+
+// Returns `exit_code`, or 3 if the report couldn't be written.
+fn print_report(text: Str, exit_code: u8) -> u8 {
+  // No call is lost. If its report isn't written, all of it is shown, and the exit code says so.
+  claim io.write_stdout(text.bytes) returned _ or Stderr.write(text.bytes) called
+  claim result == if io.write_stdout returned _ { exit_code } else { 3 }
+
+  as_cleanup(() => io.write_stdout(text)) catch e {
     return report_error(3, "the report was lost: {e}")
   }
 
-  if outcome.is_cut_short() { 1 } else { 0 }
+  exit_code
 }
 
 fn main() -> u8 {
