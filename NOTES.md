@@ -14,8 +14,6 @@
 - **Should a codes file with look-alikes, or with no codes, be refused?** It's accepted. Two choices
   with the same wording can lead to different codes from facts that read the same, "C1 " counts as
   another code than "C1", and with no codes every call is referred.
-- **What should become of a report that can't be written,** as on a full disk? The console says so
-  and exits with 3, and the call has to be taken again. It could show the report on the screen.
 
 ## Rules that must always hold
 1. An interview ends with exactly one code or an explicit referral, never both and never neither.
@@ -28,6 +26,7 @@
 7. A date that calls for the query is never taken without the interviewer's yes. It calls for one
    if it's typed for a follow-up, is before the transaction, and a code that the other facts don't
    rule out has a wait on it.
+8. A call's report goes whole to standard output, or else is shown whole with the questions.
 
 ## Other rules
 - A code can still be filed on the day of its deadline.

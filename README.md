@@ -46,7 +46,8 @@ On 7 January 2027, that prints:
       I was charged twice.
 
 It exits with 0 after a code or a referral, 1 if the call was cut short, 2 if it couldn't start, and
-3 if the report couldn't be written.
+3 if the report couldn't be written, as on a full disk. It then says why on standard error, and shows
+the whole report there. Standard output may have the first part of it.
 
 ## The codes file
 
@@ -109,7 +110,10 @@ These are proved of a whole call, with any corrections and however the date chan
 - A follow-up date that calls for the query is taken only after a yes to it, and no other date is
   queried. That's judged on the last date read from the clock.
 - Unless it's cut short, it has a statement that isn't blank, whatever the editor saves.
-- One report is written, and it's made from that call's outcome and statement.
+- One report is sent to standard output, and it's made from that call's outcome and statement.
+
+If that write fails, it's proved that the whole report is sent to standard error, and that the call's
+exit code is 3. The message that says why is only tested.
 
 Once its JSON has been read, a codes file is proved to be accepted exactly when it has neither of
 the last two kinds of mistake above. No accepted `min_amount` is negative.

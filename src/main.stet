@@ -40,7 +40,9 @@ fn print_report(text: Str, exit_code: u8) -> u8 {
   claim result == if io.write_stdout returned _ { exit_code } else { 3 }
 
   as_cleanup(() => io.write_stdout(text)) catch e {
-    return report_error(3, "the report was lost: {e}")
+    failure_code = report_error(3, "the report couldn't be written: {e}")
+    _ = Stderr.write(text)  // If this fails too, there's nowhere left to say so.
+    return failure_code
   }
 
   exit_code
