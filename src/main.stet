@@ -54,9 +54,10 @@ fn main() -> u8 {
   book = rulebook.parse(source) catch e { return report_error(2, "the codes file: {e.message}") }
   local_zone = zone.local(system.time_zone()) catch e { return report_error(2, "{e}") }
 
-  // A signal only cancels the open question, so that the call still ends with a referral.
+  // A signal only cancels the open question, so that the call still ends with a referral. A write
+  // that's stuck can then take 7 s to give up, and there has to be time left to show the report.
   (exit_code, received) =
-    sockets.until_signal([:int, :term, :hup], 5s, () => { take_call(book, local_zone) })
+    sockets.until_signal([:int, :term, :hup], 10s, () => { take_call(book, local_zone) })
 
   if received is some(signal) { Signals.exit_with_signal(signal) }
   exit_code
