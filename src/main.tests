@@ -41,6 +41,41 @@ test "a codes file that's missing or wrong stops the program" with scenarios {
   })
 }
 
+fn run_with_codes(codes: Str, input: Str = "") -> CommandResult {
+  scenarios.write_file("changed", codes)
+  run_command("changed", input: input)
+}
+
+test "a codes file with no codes, or with look-alikes, stops the program" with scenarios {
+  sample = samples.codes_text()
+  (codes, mistake) = each(
+    (sample.cut_text(`"codes": [`).0 + `"codes": []}`, "it has no codes"),
+    (sample.replace(`"C2"`, `"C1 "`), "code C1: it's listed twice"),
+    (
+      sample.replace("Online or in an app", "In person"),
+      `the menu of "channel" has two choices worded "In person"`,
+    ),
+    (
+      sample.replace("It never came", "Something else"),
+      `the menu of complaints has two choices worded "Something else"`,
+    ),
+  )
+
+  at_desk(() => {
+    expect run_with_codes(codes)
+      == CommandResult { exit_code: 2, stderr: "intake: the codes file: {mistake}\n" }
+  })
+}
+
+test "different menus may each have a choice with the same wording" with scenarios {
+  at_desk(() => {
+    codes = samples.codes_text()
+      .replace("By phone or mail", "Other")
+      .replace("It is on this card twice", "Other")
+    expect run_with_codes(codes, never_came + statement + finish).stdout == straight(never_came)
+  })
+}
+
 test "a drawn codes file is refused only if one of its codes can't be met" (seed: u64)
     with scenarios {
   var rng = random.new(seed)
