@@ -1,5 +1,6 @@
 // The issuer's file of reason codes: its types, and the checks that it has to pass.
 import json { Json }
+import unicode
 
 pub type Money = Decimal(2)
 
@@ -85,11 +86,28 @@ spec fn is_usable(code: Code, book: Rulebook) -> Bool {
     }
 }
 
-spec fn is_sound(book: Rulebook) -> Bool {
-  every i, code in book.codes {
-    is_usable(code, book) and every earlier in 0..i { book.codes[earlier].code != code.code }
+spec fn all_read_differently(labels: [Text]) -> Bool {
+  every j in 0..labels.size {
+    every i in 0..j { as_read(labels[i]) != as_read(labels[j]) }
   }
 }
+
+spec fn has_clear_menus(book: Rulebook) -> Bool {
+  all_read_differently(book.complaints.values() + ["Something else"])
+    and every _, question in book.questions {
+      if question.answer is :menu(choices) { all_read_differently(choices.values()) }
+    }
+}
+
+spec fn is_sound(book: Rulebook) -> Bool {
+  book.codes.size > 0
+    and every code in book.codes { is_usable(code, book) }
+    and all_read_differently(book.codes.map(code => code.code))
+    and has_clear_menus(book)
+}
+
+// Nobody can see the spaces at a label's ends. They include those with no width.
+fn as_read(label: Str) -> Text { unicode.trim_where(label, char => "{char}".is_blank()) }
 
 // Unknown names are errors, since a misspelled one would otherwise drop a rule without a word.
 pub fn parse(source: Str) -> Rulebook {

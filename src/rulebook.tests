@@ -1,3 +1,5 @@
+import random
+import ./model { pick }
 import ./samples
 
 // Returns what's wrong with the sample file once `from` is replaced by `to`.
@@ -71,6 +73,40 @@ test "the smallest amount can't be negative" {
 
 test "a code is listed once" {
   expect mistake_after(`"C2"`, `"C1"`) == "code C1: it's listed twice"
+}
+
+// The sample's codes are one list of labels, and each of its menus is another.
+const label_lists: List<List<Text>> = [
+  ["C1", "C2", "C3", "C4", "P1", "P2", "P3", "F1", "F2"],
+  ["It never came", "I didn't make this purchase", "Something else"],
+  ["It is on this card twice", "It was also paid another way", "The amount isn't the one agreed"],
+  ["A subscription or other recurring payment", "A single order or booking"],
+  ["In person", "Online or in an app", "By phone or mail"],
+]
+
+// These are written as they would be in the file.
+table Space  | json: Str {
+  absent     | ""
+  plain      | " "
+  tab        | `\t`
+  no_break   | `\u00a0`
+  zero_width | `\u200b`
+}
+
+test "a label can be reworded as any other, unless they're in one list and would read the same" (
+  seed: u64,
+  before: Space,
+  after: Space,
+) {
+  var rng = random.new(seed)
+  list = pick(edit rng, label_lists)
+  label = pick(edit rng, list.filter(each => each != "Something else"))
+  other = pick(edit rng, if rng.below(4) > 0 { list } else { pick(edit rng, label_lists) })
+  reworded = before.json + other + after.json
+
+  is_accepted = mistake_after("\"{label}\"", "\"{reworded}\"") == "nothing"
+  expect is_accepted == (other == label or not list.has(other))
+  expect mistake_after("\"{label}\"", "\"{reworded}.\"") == "nothing"
 }
 
 test "a mistake in the JSON is reported with its place" {
