@@ -11,9 +11,6 @@
 - **Does an answer still count once the complaint is corrected?** It does. If the merchant wasn't
   contacted about a broken lamp, that also holds for a lamp that never came, and isn't asked again.
   The report lists it, and the interviewer can correct it.
-- **Should a codes file with look-alikes, or with no codes, be refused?** It's accepted. Two choices
-  with the same wording can lead to different codes from facts that read the same, "C1 " counts as
-  another code than "C1", and with no codes every call is referred.
 
 ## Rules that must always hold
 1. An interview ends with exactly one code or an explicit referral, never both and never neither.
@@ -27,6 +24,8 @@
    if it's typed for a follow-up, is before the transaction, and a code that the other facts don't
    rule out has a wait on it.
 8. A call's report goes whole to standard output, or else is shown whole with the questions.
+9. An accepted codes file has a code, and no two codes, or two choices of one menu, that are the
+   same apart from spaces at their ends. The menu of complaints counts, with "Something else".
 
 ## Other rules
 - A code can still be filed on the day of its deadline.
@@ -34,6 +33,8 @@
 - An amount is above zero, with at most two decimal places, and has no sign, comma or currency.
 - The merchant, the statement and the reason for a referral can't be blank, which includes having
   only zero-width spaces. A yes-or-no question has no default.
+- In the codes file, the spaces that don't tell two codes or choices apart include tabs and no-break
+  and zero-width spaces. A difference in capitals, or in the spaces between words, does.
 - Enter ends the statement. For more lines, use the editor, or paste them into a terminal that marks
   what's pasted.
 - Control characters are printed as U+FFFD, and the statement is indented, so that nothing typed

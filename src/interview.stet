@@ -302,7 +302,7 @@ fn ask_amount() -> rulebook.Money {
 fn ask_merchant() -> Text { ask.words("Merchant") }
 
 fn ask_complaint(book: Rulebook) -> Text? {
-  choices = book.complaints.values() + ["Something else"]
+  choices = book.complaint_menu()
   book.complaints.keys().get(ask.menu("What does the cardholder say happened?", choices))
 }
 

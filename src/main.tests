@@ -668,7 +668,11 @@ test "a signal refers the call, and then ends the program" with scenarios {
 fn play_drawn_calls(seed: u64, count: Size) -> List<Played> {
   var rng = random.new(seed)
   List.filled_by(count, _ => {
-    codes = model.draw_codes(edit rng).filter(code => code.can_be_met())
+    var codes = List<model.ModelCode>()
+    while codes.is_empty() {
+      codes = model.draw_codes(edit rng).filter(code => code.can_be_met())
+    }
+
     scenarios.write_file("drawn", model.codes_file(codes))
     player.play(codes, u64(rng.below(1 << 60)))
   })

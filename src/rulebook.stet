@@ -117,14 +117,42 @@ pub fn parse(source: Str) -> Rulebook {
   }
 
   book = json.decode_strict<Rulebook>(source) catch e { fail InvalidFile { message: "{e}" } }
+  if book.codes.is_empty() { fail InvalidFile { message: "it has no codes" } }
+  if first_repeat(book.codes.map(code => code.code)) is some(name) {
+    fail InvalidFile { message: "code {name}: it's listed twice" }
+  }
 
-  var seen = Set<Text>()
   for code in book.codes {
-    mistake = if seen.add(code.code) { book.mistake_in(code) } else { "it's listed twice" }
-    if mistake is some(what) { fail InvalidFile { message: "code {code.code}: {what}" } }
+    what = book.mistake_in(code) else continue
+    fail InvalidFile { message: "code {code.code}: {what}" }
+  }
+
+  check_menu("complaints", book.complaint_menu())
+  for id, question in book.questions {
+    if question.answer is :menu(choices) { check_menu("\"{id}\"", choices.values()) }
   }
 
   book
+}
+
+fn check_menu(name: Str, choices: [Text]) {
+  claim succeeds == all_read_differently(choices)
+
+  wording = first_repeat(choices) else return
+  fail InvalidFile { message: "the menu of {name} has two choices worded \"{wording}\"" }
+}
+
+// The first label that reads the same as an earlier one.
+fn first_repeat(labels: [Text]) -> Text? {
+  claim (result is none) == all_read_differently(labels)
+
+  var seen = Set<Text>()
+  for label in labels {
+    wording = as_read(label)
+    if not seen.add(wording) { return wording }
+  }
+
+  none
 }
 
 fn Rulebook.mistake_in(self, code: Code) -> Text? {
@@ -183,6 +211,9 @@ fn can_test(requirement: Requirement, kind: AnswerKind) -> Bool {
     :wait_full_days(_) | :be_before_transaction => kind is :date | :date_if(_)
   }
 }
+
+// The wording of the file's complaints, and then of a choice for any other.
+pub fn Rulebook.complaint_menu(self) -> List<Text> { @complaints.values() + ["Something else"] }
 
 // These three look up an id that came from the file, which `parse` has checked.
 pub fn Rulebook.complaint(self, id: Str) -> Text {
