@@ -1,17 +1,5 @@
 # Notes
 
-## Open questions about the spec
-- **When have "fifteen full days" passed?** Neither the promised day nor the day of the call counts
-  as a full day. So a delivery promised for 1 March can be disputed from 17 March, not 16 March. If
-  the issuer means the 16th, it can write 14 in the codes file.
-- **What if two codes qualify?** The spec speaks of "the one reason code", and gives no order among
-  codes. So the dispute is referred, with both named, and the console doesn't pick.
-- **What if a wait ends after the filing deadline,** as for goods that were ordered months ahead?
-  The deadline counts from the transaction, so the code can never be used. The referral says so.
-- **Does an answer still count once the complaint is corrected?** It does. If the merchant wasn't
-  contacted about a broken lamp, that also holds for a lamp that never came, and isn't asked again.
-  The report lists it, and the interviewer can correct it.
-
 ## Rules that must always hold
 1. An interview ends with exactly one code or an explicit referral, never both and never neither.
 2. A code is never offered while any of its conditions fails or hasn't been asked about.
@@ -28,6 +16,10 @@
    same apart from spaces at their ends. The menu of complaints counts, with "Something else".
 
 ## Other rules
+- Fifteen full days count neither the promised day nor the day of the call. So a delivery promised
+  for 1 March can be disputed from 17 March.
+- If two codes qualify, the dispute is referred, with both named.
+- A wait that ends after the filing deadline makes the code unusable, and the referral says so.
 - A code can still be filed on the day of its deadline.
 - "Today" is the date in the machine's time zone. A transaction can't be dated later.
 - An amount is above zero, with at most two decimal places, and has no sign, comma or currency.
@@ -40,10 +32,10 @@
 - Control characters are printed as U+FFFD, and the statement is indented, so that nothing typed
   can pass for a line of the report.
 - If midnight passes during a call, the codes are checked again for the new day before it can finish.
-- An answer still counts after another fact is corrected, so it can rule out a code whose earlier
-  questions were never asked. The report lists only the answers that a code depends on before it's
-  ruled out, going through the codes and their conditions in the file's order, and then any other
-  that a refusal rests on.
+- An answer still counts after any other fact is corrected, including the complaint. It isn't asked
+  for again, and it can rule out a code whose earlier questions were never asked.
+- The report lists only the answers that a code depends on before it's ruled out, going through the
+  codes and their conditions in the file's order, and then any other that a refusal rests on.
 - A code is refused for one reason. If it fails several conditions, that's the first that waiting
   won't meet, or else the wait that ends last. Questions that weren't reached may still refuse it
   when the cardholder tries again.
