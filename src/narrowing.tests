@@ -142,14 +142,8 @@ test "a wrong choice in the sample's menus, once corrected, doesn't change the c
     asked = narrow(codes, lamp(misheard.complaint.name, []), today, id => misheard.answer(id))
     for told in story.with_each_choice() {
       kept = asked[..asked.size - 1].map(id => {
-        (
-          id,
-          if id is "charge_error" | "canceled_what" {
-            told.answer(id)
-          } else {
-            misheard.answer(id)
-          },
-        )
+        is_corrected = id is "charge_error" | "canceled_what"
+        (id, if is_corrected { told.answer(id) } else { misheard.answer(id) })
       })
 
       steps = narrow(codes, lamp(told.complaint.name, kept), today, id => told.answer(id))
