@@ -25,8 +25,8 @@
 - An amount is above zero, with at most two decimal places, and has no sign, comma or currency.
 - The merchant, the statement and the reason for a referral can't be blank, which includes having
   only zero-width spaces. A yes-or-no question has no default.
-- In the codes file, the spaces that don't tell two codes or choices apart include tabs and no-break
-  and zero-width spaces. A difference in capitals, or in the spaces between words, does.
+- In rule 9, spaces include tabs, no-break spaces and zero-width spaces. Two codes or choices that
+  differ in their capitals, or in the spaces between words, are accepted.
 - Enter ends the statement. For more lines, use the editor, or paste them into a terminal that marks
   what's pasted.
 - Control characters are printed as U+FFFD, and the statement is indented, so that nothing typed

@@ -46,8 +46,9 @@ On 7 January 2027, that prints:
       I was charged twice.
 
 It exits with 0 after a code or a referral, 1 if the call was cut short, 2 if it couldn't start, and
-3 if the report couldn't be written, as on a full disk. It then says why on standard error, and shows
-the whole report there. Standard output may have the first part of it.
+3 if the report couldn't be written, as on a full disk. It then says why on standard error, and
+shows the whole report there. Standard output may have the first part of it. If the answers come
+from a file, and a report of megabytes is stuck in a pipe, a signal ends the program before that.
 
 ## The codes file
 
@@ -114,9 +115,8 @@ These are proved of a whole call, with any corrections and however the date chan
   queried. That's judged on the last date read from the clock.
 - Unless it's cut short, it has a statement that isn't blank, whatever the editor saves.
 - One report is sent to standard output, and it's made from that call's outcome and statement.
-
-If that write fails, it's proved that the whole report is sent to standard error, and that the call's
-exit code is 3. The message that says why is only tested.
+- If that write fails, the whole report is sent to standard error, unless the program is killed
+  first.
 
 Once its JSON has been read, a codes file is proved to be accepted exactly when it has none of the
 last four kinds of mistake above. No accepted `min_amount` is negative. Taking the spaces off the
@@ -133,6 +133,7 @@ The proofs stop at the words and at the clock. These are only tested:
 - That a call is referred by the interviewer or cut short only when that happened, and that one
   that's cut short lists what's known.
 - That the statement is the one that was last typed or saved.
+- The exit code, and the message about a report that couldn't be written.
 - The terminal's menus, signals and the editor, and that the editor prints nothing into the report.
 
 Besides fixed calls, the tests play whole random calls on random codes files, with corrections,
