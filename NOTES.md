@@ -12,8 +12,14 @@
    if it's typed for a follow-up, is before the transaction, and a code that the other facts don't
    rule out has a wait on it.
 8. A call's report goes whole to standard output, or else is shown whole with the questions.
-9. An accepted codes file has a code, and no two codes, or two choices of one menu, that are the
-   same apart from spaces at their ends. The menu of complaints counts, with "Something else".
+9. An accepted codes file has a code, and no two codes, choices of one menu, or questions' names in
+   the report, that are the same apart from spaces at their ends. The menu of complaints counts,
+   with "Something else".
+10. A resumed case gets a code only after that call's yes, and only the code that a new call with
+    the same facts would get that day.
+11. A closed case never changes. No crash or second desk loses or damages a kept case, or gives its
+    number to another.
+12. The list leaves out no open, undamaged case that a code could still take, today or later.
 
 ## Other rules
 - Fifteen full days count neither the promised day nor the day of the call. So a delivery promised
@@ -25,8 +31,8 @@
 - An amount is above zero, with at most two decimal places, and has no sign, comma or currency.
 - The merchant, the statement and the reason for a referral can't be blank, which includes having
   only zero-width spaces. A yes-or-no question has no default.
-- In rule 9, spaces include tabs, no-break spaces and zero-width spaces. Two codes or choices that
-  differ in their capitals, or in the spaces between words, are accepted.
+- In rule 9, spaces include tabs, no-break spaces and zero-width spaces. Two codes, choices or
+  names that differ in their capitals, or in the spaces between words, are accepted.
 - Enter ends the statement. For more lines, use the editor, or paste them into a terminal that marks
   what's pasted.
 - Control characters are printed as U+FFFD, and the statement is indented, so that nothing typed
@@ -48,3 +54,14 @@
 - A date that the cardholder can't give meets no condition, so a code that needs it is refused.
 - If a call is cut short partway through a question, that question counts as unanswered, or keeps
   its earlier answer if it was being corrected. The query about a date is part of its question.
+- A kept answer's wording is its question's `ask`, and for a `date_if`, the yes-or-no question too.
+  It has to match exactly. A new name in the report, or a change to a menu's other choices, drops
+  nothing. "Something else" is never dropped.
+- A resumed call that's cut short before the yes still has its case's number in the report.
+- Until the yes, the menu of corrections has every fact that's shown, even one that no code depends
+  on today.
+- A case with no statement that's referred before the yes is asked for one, after the reason.
+- A yes isn't taken while the kept transaction date is later than today, as it can be at a desk in
+  another time zone, since a new call would refuse that date. The menu of corrections opens instead.
+- A case is damaged if it can't be read, or if its file was changed by anything but this program.
+- A folder that can't be written stops a call before its first question, but a full disk doesn't.
