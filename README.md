@@ -79,8 +79,9 @@ These mistakes stop the program before the first question:
 - A window or a wait outside 0 to 36,500 days, or a `min_amount` that's negative or isn't a whole
   number of cents.
 - No codes at all.
-- Two codes, or two choices of one menu, that are the same apart from spaces at their ends. The menu
-  of complaints counts, with its added "Something else". Different menus may share a wording.
+- Two codes, two choices of one menu, or two questions' names in the report, that are the same apart
+  from spaces at their ends. The menu of complaints counts, with its added "Something else".
+  Different menus may share a wording.
 - A code that names a complaint, a question or a choice that the file lacks.
 - A condition that doesn't suit its question, or conditions of one code that no answer can meet
   together, such as both yes and no.
@@ -120,7 +121,7 @@ These are proved of a whole call, with any corrections and however the date chan
 
 Once its JSON has been read, a codes file is proved to be accepted exactly when it has none of the
 last four kinds of mistake above. No accepted `min_amount` is negative. Taking the spaces off the
-ends of a code or a choice, before they're compared, is only tested.
+ends of a code, a choice or a name, before they're compared, is only tested.
 
 The proofs stop at the words and at the clock. These are only tested:
 - Reading the file's JSON, turning what's typed into answers, and which fact a choice in the menu of

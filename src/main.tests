@@ -59,6 +59,10 @@ test "a codes file with no codes, or with look-alikes, stops the program" with s
       sample.replace("It never came", "Something else"),
       `the menu of complaints has two choices worded "Something else"`,
     ),
+    (
+      sample.replace("Card shared", "Card used"),
+      `two questions are named "Card used" in the report`,
+    ),
   )
 
   at_desk(() => {

@@ -104,6 +104,7 @@ spec fn is_sound(book: Rulebook) -> Bool {
     and every code in book.codes { is_usable(code, book) }
     and all_read_differently(book.codes.map(code => code.code))
     and has_clear_menus(book)
+    and all_read_differently(book.questions.values().map(question => question.fact))
 }
 
 // Nobody can see the spaces at a label's ends. They include those with no width.
@@ -130,6 +131,10 @@ pub fn parse(source: Str) -> Rulebook {
   check_menu("complaints", book.complaint_menu())
   for id, question in book.questions {
     if question.answer is :menu(choices) { check_menu("\"{id}\"", choices.values()) }
+  }
+
+  if first_repeat(book.questions.values().map(question => question.fact)) is some(name) {
+    fail InvalidFile { message: "two questions are named \"{name}\" in the report" }
   }
 
   book

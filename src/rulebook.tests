@@ -75,9 +75,10 @@ test "a code is listed once" {
   expect mistake_after(`"C2"`, `"C1"`) == "code C1: it's listed twice"
 }
 
-// The sample's codes are one list of labels, and each of its menus is another.
+// The sample's codes are one list of labels, and so are its names in the report and each menu.
 const label_lists: List<List<Text>> = [
   ["C1", "C2", "C3", "C4", "P1", "P2", "P3", "F1", "F2"],
+  ["Promised delivery", "Merchant contacted", "Canceled", "Card shared", "Card used"],
   ["It never came", "I didn't make this purchase", "Something else"],
   ["It is on this card twice", "It was also paid another way", "The amount isn't the one agreed"],
   ["A subscription or other recurring payment", "A single order or booking"],
