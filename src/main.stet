@@ -6,31 +6,50 @@ import io
 import sockets
 import system
 import zone
+import ./case_folder
+import ./cases
 import ./interview
-import ./report
+import ./report { Keeping, Outcome }
 import ./rulebook
 
 // Interviews a cardholder, and prints the dispute's reason code or a referral.
 data Options {
-  codes: cli.File,  // the issuer's file of reason codes
+  codes: cli.File,   // the issuer's file of reason codes
+  cases: cli.File?,  // keep each call as a case in this folder
 }
 
-Options is cli.Cli { codes as "CODES" }
+Options is cli.Cli { codes as "CODES", cases as "--cases FOLDER" }
 
 fn report_error(exit_code: u8, message: Str) -> u8 {
   io.report(exit_code, "intake: {system.unquoted_line(message)}")
 }
 
-fn take_call(book: rulebook.Rulebook, local_zone: zone.Zone) -> u8 {
+fn take_call(book: rulebook.Rulebook, local_zone: zone.Zone, folder: Path?) -> u8 {
   // A call prints one report, which is that of its own outcome.
   claim interview.conduct.calls.size == 1 and io.write_stdout.calls.size == 1
   claim before io.write_stdout(printed) {
     last interview.conduct returned (outcome, statement)
-      and printed == report.text(book, outcome, statement).bytes
+      and last keep_new returned keeping
+      and printed == report.text(book, outcome, statement, keeping).bytes
   }
 
   (outcome, statement) = interview.conduct(book, local_zone)
-  print_report(report.text(book, outcome, statement), if outcome.is_cut_short() { 1 } else { 0 })
+  keeping = keep_new(folder, cases.of_call(book, outcome, statement))
+  print_report(report.text(book, outcome, statement, keeping), exit_code_for(outcome, keeping))
+}
+
+fn keep_new(folder: Path?, case: cases.Case?) -> Keeping {
+  (some(place), some(new_case)) = (folder, case) else return :no_case
+  :kept(as_cleanup(() => case_folder.add(place, new_case)) catch e { return not_kept(e) })
+}
+
+fn not_kept(why: io.Error) -> Keeping {
+  _ = report_error(4, "the case couldn't be kept: {why}")
+  :not_kept
+}
+
+fn exit_code_for(outcome: Outcome, keeping: Keeping) -> u8 {
+  if keeping is :not_kept { 4 } else if outcome.is_cut_short() { 1 } else { 0 }
 }
 
 // Returns `exit_code`, or 3 if the report couldn't be written.
@@ -54,10 +73,15 @@ fn main() -> u8 {
   book = rulebook.parse(source) catch e { return report_error(2, "the codes file: {e.message}") }
   local_zone = zone.local(system.time_zone()) catch e { return report_error(2, "{e}") }
 
+  folder = options.cases?.path()
+  if folder is some(place) {
+    case_folder.prepare(place) catch e { return report_error(2, "{e}") }
+  }
+
   // A signal only cancels the open question, so that the call still ends with a referral. A write
   // that's stuck can then take 7 s to give up, and there has to be time left to show the report.
   (exit_code, received) =
-    sockets.until_signal([:int, :term, :hup], 10s, () => { take_call(book, local_zone) })
+    sockets.until_signal([:int, :term, :hup], 10s, () => { take_call(book, local_zone, folder) })
 
   if received is some(signal) { Signals.exit_with_signal(signal) }
   exit_code

@@ -3,6 +3,7 @@ import extra/tui
 import server/scenarios {
   CommandResult, HostProcess, becomes_true, move_clock, run_command, start_command, wait,
 }
+import file_details
 import random
 import unix
 import ./model
@@ -694,5 +695,99 @@ test "drawn calls reach every ending, also after a correction and midnight" with
     for ending in Ending.all {
       expect calls.any(call => call.ending == ending and call.corrections > 0 and call.days > 1)
     }
+  })
+}
+
+const with_cases = "codes --cases cases"
+const lamp_call = promised_for + "2027-01-06\n" + statement + finish
+const readme_call = charged_wrongly + "1\ny\nI was charged twice.\n" + finish
+
+fn keep(input: Str) -> CommandResult { run_command(with_cases, input: input) }
+
+// The report of the same call without --cases, and with this under its interview date.
+fn report_with(input: Str, case_line: Str) -> Text {
+  interview_with(input).stdout.replace("\n\nFacts:", "\n{case_line}\n\nFacts:")
+}
+
+fn case_of(report: Str) -> Text? {
+  try report.lines().filter_map(line => line.strip_prefix("Case: ")).first()
+}
+
+fn stored(number: Int) -> Text? { scenarios.read_file("cases/{number}.case") }
+
+test "a call that's kept is as before, with its case's number in the report" with scenarios {
+  in_january(() => {
+    for i, input in [lamp_call, readme_call, january_lamp + "6\n", january_lamp + "2\n"] {
+      expect keep(input)
+        == CommandResult { ..interview_with(input), stdout: report_with(input, "Case: {i + 1}") }
+    }
+  })
+}
+
+test "a call that ends before its complaint keeps nothing" with scenarios {
+  in_january(() => {
+    for input in ["", "2027-01-02\n49.90\n", january_lamp] {
+      expect keep(input) == interview_with(input)
+    }
+
+    expect case_of(keep(lamp_call).stdout) == "1"
+  })
+}
+
+test "a new case comes after the highest, and other files don't count" with scenarios {
+  in_january(() => {
+    for name in ["9.case", "10.case", "011.case", "+12.case", "13.case.bak", "14", "notes"] {
+      scenarios.write_file("cases/{name}", "")
+    }
+
+    expect case_of(keep(lamp_call).stdout) == "11"
+    scenarios.write_file("cases/{Int.max_value()}.case", "")
+    expect case_of(keep(lamp_call).stdout) == "not kept"
+  })
+}
+
+test "a signal doesn't stop the case from being kept" with scenarios {
+  in_january(() => {
+    desk = start_command(with_cases)
+    desk.type_text(promised_for)
+    wait(1s)
+    desk.signal(:hup)
+    expect desk.wait_for_exit(1s) == 129
+    expect desk.stdout() == report_with(promised_for, "Case: 1") and stored(1) is not none
+  })
+}
+
+test "a full disk loses the case, and not the report" with scenarios {
+  input = each(readme_call, charged_wrongly)
+  in_january(() => {
+    _ = keep(lamp_call)
+    scenarios.set_disk_fault(:full)
+    why = `intake: the case couldn't be kept: "cases/2.case": the disk is full`
+    expect keep(input) == CommandResult {
+      exit_code: 4,
+      stdout: report_with(input, "Case: not kept"),
+      stderr: "{interview_with(input).stderr}{why}\n",
+    }
+
+    // A report that's lost as well outranks that.
+    desk = start_command(with_cases)
+    desk.close_output()
+    desk.type_text(input)
+    desk.close_input()
+    expect desk.wait_for_exit(1m) == 3
+    expect desk.stderr().ends_with(report_with(input, "Case: not kept"))
+  })
+}
+
+fn refusal(why: Str) -> CommandResult { CommandResult { exit_code: 2, stderr: "intake: {why}\n" } }
+
+test "a folder that can't be used stops the call before any question" with scenarios {
+  in_january(() => {
+    expect run_command("codes --cases broken", input: lamp_call)
+      == refusal(`"broken": it isn't a folder`)
+
+    _ = keep(lamp_call)
+    scenarios.main_host().run_function(() => file_details.chmod("cases", 0o555) catch _ {})
+    expect keep(lamp_call) == refusal(`"cases": access is denied`)
   })
 }

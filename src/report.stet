@@ -15,6 +15,9 @@ pub data Referral { reason: Reason, known: Known, today: Date }
 
 pub type Outcome = filed(Filing) | referred(Referral)
 
+// What became of the call's case.
+pub type Keeping = no_case | kept(Int) | not_kept
+
 // The day for which the outcome was decided.
 pub fn Outcome.today(self) -> Date {
   match self {
@@ -35,9 +38,15 @@ pub fn Outcome.known(self) -> Known {
 }
 
 // The whole report. Only its own headings start a line, so nothing typed can pass for a code.
-pub fn text(book: Rulebook, outcome: Outcome, statement: Str) -> Text {
+pub fn text(book: Rulebook, outcome: Outcome, statement: Str, keeping: Keeping = :no_case) -> Text {
   var lines = verdict_lines(book, outcome)
   lines.push("Interview date: {outcome.today()}")
+  match keeping {
+    :no_case => {}
+    :kept(number) => lines.push("Case: {number}")
+    :not_kept => lines.push("Case: not kept")
+  }
+
   known = match outcome.known() {
     :opening(opening) => opening_lines(opening, outcome.today())
     :facts(facts) => fact_lines(book, facts, outcome.today())

@@ -1,0 +1,99 @@
+// What's kept of a call, and its form on the disk.
+import crc
+import json { Json }
+import time { Date }
+import ./facts { Answer, Transaction }
+import ./report { Outcome }
+import ./rulebook { Rulebook }
+
+type Kind =
+  | yes_no
+  | menu(Text)  // The wording of the choice that was made.
+  | date
+  | date_if(Text)
+
+// The words that an answer was given to.
+data Wording { ask: Text, kind: Kind }
+
+data KeptAnswer { answer: Answer, wording: Wording, fact: Text }
+
+data KeptComplaint { id: Text, wording: Text }
+
+// `verdict` is the first line of the report that closed the case.
+pub data Closing { date: Date, verdict: Text }
+
+pub type Case {
+  transaction: Transaction,
+  complaint: KeptComplaint?,  // This is none for "Something else".
+  answers: Map<Text, KeptAnswer>,
+  statement: Text,
+  pub readonly closing: Closing?,
+}
+
+Case is Json { is_saved = true }
+
+// Returns none if the call ended before its complaint was chosen.
+pub fn of_call(book: Rulebook, outcome: Outcome, statement: Str) -> Case? {
+  :facts(facts) = outcome.known() else return none
+
+  var answers = Map<Text, KeptAnswer>()
+  for id, answer in facts.answers {
+    wording = wording_of(book, id, answer) else panic("the answer was given to this file")
+    answers[id] = KeptAnswer { answer, wording, fact: book.question(id).fact }
+  }
+
+  Case {
+    transaction: facts.transaction,
+    complaint: facts.complaint.map(id => KeptComplaint { id, wording: book.complaint(id) }),
+    answers,
+    statement,
+    closing: closing_of(book, outcome),
+  }
+}
+
+// A case stays open if the call was cut short, or if no code's conditions are met. That isn't the
+// verdict if no code covers the complaint.
+fn closing_of(book: Rulebook, outcome: Outcome) -> Closing? {
+  if outcome.is_cut_short() { return none }
+  if outcome is :referred(referral)
+      and referral.reason is :none_fits
+      and referral.known is :facts(facts)
+      and facts.complaint is some(id)
+      and book.codes.any(code => code.complaints.has(id)) {
+    return none
+  }
+
+  verdict = report.verdict_lines(book, outcome).first() else panic("a report has a verdict")
+  Closing { date: outcome.today(), verdict }
+}
+
+// Returns none if the file lacks the question, or the choice that was made.
+fn wording_of(book: Rulebook, id: Str, answer: Answer) -> Wording? {
+  question = try book.questions.get(id)
+  kind: Kind = match question.answer {
+    :yes_no => :yes_no
+    :menu(choices) => {
+      :choice(choice) = answer else return none
+      :menu(try choices.get(choice))
+    }
+    :date => :date
+    :date_if(is_there_one) => :date_if(is_there_one)
+  }
+
+  Wording { ask: question.ask, kind }
+}
+
+// A line of JSON, and then its checksum, since damage to a date or an amount could still be JSON.
+pub fn Case.encode(self) -> List<u8> {
+  line = json.encode(self)
+  concat([line, "\n", checksum_line(line)])
+}
+
+// Returns none if the case is damaged.
+pub fn decode(stored: [u8]) -> Case? {
+  (line, some(checksum)) = stored.cut('\n') else return none
+  if checksum != checksum_line(line).bytes { return none }
+  json.decode_saved<Case>(line) catch _ { return none }
+}
+
+fn checksum_line(line: [u8]) -> Text { "{Int(crc.crc32(0, line)).hex(8)}\n" }

@@ -1,0 +1,43 @@
+import ./report { Reason, Referral }
+import ./samples { book, date, lamp }
+
+fn referred(reason: Reason, complaint: Str, statement: Str) -> Case {
+  facts = lamp(complaint, [("charge_error", :choice("twice")), ("promised_date", :unknown)])
+  referral = Referral { reason, known: :facts(facts), today: date("2026-03-20") }
+  of_call(book(), :referred(referral), statement) else panic("the complaint was chosen")
+}
+
+test "a case stays open only if it was cut short, or no code's conditions are met" {
+  expect referred(each(Reason.cut_short, Reason.none_fits), "wrong_charge", "").closing is none
+  expect referred(:several_fit, "wrong_charge", "").closing
+    == Closing { date: date("2026-03-20"), verdict: "Referral: more than one code qualifies" }
+  expect referred(:by_interviewer("Odd"), "wrong_charge", "").closing?.verdict
+    == "Referral: the interviewer's decision: Odd"
+}
+
+test "a complaint that's in the file, but that no code covers, closes its case" {
+  facts = lamp("not_received", [])
+  outcome: Outcome =
+    :referred(Referral { reason: :none_fits, known: :facts(facts), today: date("2026-03-20") })
+  without_c1 = Rulebook { ..book(), codes: book().codes[1..] }
+  expect of_call(without_c1, outcome, "")?.closing?.verdict
+    == "Referral: no code covers this complaint"
+}
+
+test "a case reads back as it was written" (statement: Text, why: Text) {
+  case = referred(each(Reason.cut_short, Reason.by_interviewer(why)), "wrong_charge", statement)
+  expect decode(case.encode()) == case
+}
+
+test "a case that's cut off, added to or changed in any bit is damaged" {
+  stored = referred(:cut_short, "wrong_charge", "Twice.").encode()
+  expect decode(stored + stored) is none
+  for at in 0..stored.size {
+    expect decode(stored[..at]) is none
+    for bit in 0..8 {
+      var changed = copy stored
+      changed[at] ^= u8(1 << bit)
+      expect decode(changed) is none
+    }
+  }
+}
