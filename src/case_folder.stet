@@ -2,14 +2,26 @@
 import io
 import ./cases { Case }
 
+// Why a case can't be used.
+pub data Refused { message: Text }
+
 fn file_of(folder: Path, number: Int) -> Path { "{folder}/{number}.case" }
 
 // The numbers of the folder's cases, in order. Any other file is left alone.
-fn numbers(folder: Path) -> List<Int> { io.list_names(folder).filter_map(number_in).sorted() }
+pub fn numbers(folder: Path) -> List<Int> { io.list_names(folder).filter_map(number_in).sorted() }
 
 fn number_in(name: Str) -> Int? {
   number = try name.cut('.').0.to_int()
   if number >= 1 and name == "{number}.case" { number } else { none }
+}
+
+// A save replaces the whole file at once, so this needs no lock.
+pub fn load(folder: Path, number: Int) -> Case {
+  stored = io.read(file_of(folder, number)) catch e {
+    fail Refused { message: "case {number} can't be read: {e}" }
+  }
+
+  cases.decode(stored) else fail Refused { message: "case {number} is damaged" }
 }
 
 // Makes the folder if it's missing, and fails if no case could be kept there.

@@ -2,7 +2,7 @@
 import crc
 import json { Json }
 import time { Date }
-import ./facts { Answer, Transaction }
+import ./facts { Answer, Facts, Transaction }
 import ./report { Outcome }
 import ./rulebook { Rulebook }
 
@@ -31,6 +31,14 @@ pub type Case {
 }
 
 Case is Json { is_saved = true }
+
+// A case as today's codes file sees it.
+pub data Recalled {
+  facts: Facts,  // Just those that still count.
+  is_complaint_dropped: Bool,
+  dropped_answers: List<Text>,  // The names that these had in the report.
+  statement: Text,
+}
 
 // Returns none if the call ended before its complaint was chosen.
 pub fn of_call(book: Rulebook, outcome: Outcome, statement: Str) -> Case? {
@@ -65,6 +73,44 @@ fn closing_of(book: Rulebook, outcome: Outcome) -> Closing? {
 
   verdict = report.verdict_lines(book, outcome).first() else panic("a report has a verdict")
   Closing { date: outcome.today(), verdict }
+}
+
+// The file still has the answer's id, wording and kind, and its choice's id and wording.
+spec fn still_counts(kept: KeptAnswer, id: Str, book: Rulebook) -> Bool {
+  book.questions.get(id) is some(question)
+    and question.ask == kept.wording.ask
+    and match kept.wording.kind {
+      :yes_no => question.answer is :yes_no
+      :menu(wording) => question.answer is :menu(choices)
+        and kept.answer is :choice(choice)
+        and choices.get(choice) == wording
+      :date => question.answer is :date
+      :date_if(wording) => question.answer is :date_if(is_there_one) and is_there_one == wording
+    }
+}
+
+pub fn Case.recall(self, book: Rulebook) -> Recalled {
+  claim result.facts.transaction == @transaction and result.statement == @statement
+  claim result.is_complaint_dropped
+    == (@complaint is some(kept) and book.complaints.get(kept.id) != kept.wording)
+  claim result.facts.complaint == if result.is_complaint_dropped { none } else { @complaint?.id }
+  claim every id, kept in @answers { result.facts.answers.has(id) == still_counts(kept, id, book) }
+  claim every id, answer in result.facts.answers { @answers.get(id)?.answer == answer }
+
+  is_complaint_dropped = @complaint is some(kept) and book.complaints.get(kept.id) != kept.wording
+  var facts = Facts { transaction: @transaction, complaint: none }
+  if not is_complaint_dropped { facts.complaint = @complaint?.id }
+
+  var dropped_answers = List<Text>()
+  for id, kept in @answers {
+    if wording_of(book, id, kept.answer) == kept.wording {
+      facts.answers[id] = kept.answer
+    } else {
+      dropped_answers.push(kept.fact)
+    }
+  }
+
+  Recalled { facts, is_complaint_dropped, dropped_answers, statement: @statement }
 }
 
 // Returns none if the file lacks the question, or the choice that was made.

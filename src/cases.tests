@@ -41,3 +41,40 @@ test "a case that's cut off, added to or changed in any bit is damaged" {
     }
   }
 }
+
+// The answers that are dropped once the sample file has `to` in place of `from`.
+fn dropped_after(from: Str, to: Str) -> List<Text> {
+  changed = json.decode<Rulebook>(samples.codes_text().replace(from, to))
+  recalled = referred(:cut_short, "wrong_charge", "").recall(changed)
+  expect recalled.facts.answers.size + recalled.dropped_answers.size == 2
+  recalled.dropped_answers
+}
+
+test "an answer is dropped if its id, wording or kind has changed" {
+  (from, to) = each(
+    ("promised_date", "due_date"),
+    ("Promised delivery date", "Date of delivery"),
+    ("Was a delivery date promised?", "Was no date promised?"),
+    (`{"date_if": "Was a delivery date promised?"}`, `"date"`),
+    (`{"date_if": "Was a delivery date promised?"}`, `{"menu": {"a": "A"}}`),
+  )
+
+  expect dropped_after(from, to) == ["Promised delivery"]
+}
+
+test "a menu's answer is dropped only if its own choice has changed" {
+  expect dropped_after(each(`"twice"`, `"It is on this card twice"`), `"other"`)
+    == ["Error in the charge"]
+  expect dropped_after(each(`"paid_otherwise"`, `"It was also paid another way"`), `"other"`) == []
+}
+
+test "a new name in the report drops nothing" {
+  expect dropped_after(each(`"Promised delivery"`, `"Error in the charge"`), `"Other"`) == []
+}
+
+test "a complaint is dropped if its id or wording has changed" {
+  changed = samples.codes_text().replace(each("not_received", "It never came"), "other")
+  recalled = referred(:cut_short, "not_received", "").recall(rulebook.parse(changed))
+  expect recalled.is_complaint_dropped and recalled.facts.complaint is none
+  expect recalled.facts.answers.size == 2
+}

@@ -181,6 +181,30 @@ pub fn standing(code: Code, facts: Facts, today: Date) -> Standing {
   }
 }
 
+// The first day, from today on, on which nothing that's known stands against the code. Time helps
+// only with a wait, so a code that's refused once its waits are over is refused for good.
+pub fn first_possible_day(code: Code, facts: Facts, today: Date) -> Date? {
+  claim if result is some(first) {
+    epoch_day(first) >= epoch_day(today) and is_possible(code, facts, first)
+  }
+
+  claim every day: Date {
+    if epoch_day(day) >= epoch_day(today) and is_possible(code, facts, day) {
+      result is some(first) and epoch_day(first) <= epoch_day(day)
+    }
+  }
+
+  var waited_out = today
+  for condition in code.conditions {
+    :wait_full_days(days) = condition.must else continue
+    some(:date(since)) = facts.answers.get(condition.question) else continue
+    wait_ends = try end_of_wait(since, days)
+    if waited_out.is_before(wait_ends) { waited_out = wait_ends }
+  }
+
+  if standing(code, facts, waited_out) is :refused(_) { none } else { waited_out }
+}
+
 // Nothing stands against the code, unless it's the answer to this question.
 spec fn is_otherwise_possible(code: Code, question: Str, facts: Facts, today: Date) -> Bool {
   is_possible(Code { ..code, conditions: [] }, facts, today)

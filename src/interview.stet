@@ -131,7 +131,7 @@ pub fn conduct(book: Rulebook, zone: Zone) -> (Outcome, Text) {
   (outcome, interview.statement)
 }
 
-fn today_in(zone: Zone) -> Date { zone.to_local(Clock.now()).date }
+pub fn today_in(zone: Zone) -> Date { zone.to_local(Clock.now()).date }
 
 fn referral(reason: Reason, known: Known, today: Date) -> Outcome {
   :referred(Referral { reason, known, today })

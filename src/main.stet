@@ -5,18 +5,21 @@ import cli
 import io
 import sockets
 import system
+import time
 import zone
 import ./case_folder
 import ./cases
 import ./interview
 import ./report { Keeping, Outcome }
 import ./rulebook
+import ./waiting
 
 // Interviews a cardholder, and prints the dispute's reason code or a referral.
 data Options {
   codes: cli.File,   // the issuer's file of reason codes
   cases: cli.File?,  // keep each call as a case in this folder
-}
+  list: Bool,        // list the open cases that a code could still take
+} where not list or cases is not none, "--list needs --cases"
 
 Options is cli.Cli { codes as "CODES", cases as "--cases FOLDER" }
 
@@ -67,6 +70,28 @@ fn print_report(text: Str, exit_code: u8) -> u8 {
   exit_code
 }
 
+fn list_waiting(book: rulebook.Rulebook, folder: Path, today: time.Date) -> u8 {
+  claim never uses files except [files.read]
+
+  numbers = case_folder.numbers(folder) catch e { return report_error(2, "{e}") }
+  var entries = List<waiting.Entry>(), exit_code: u8 = 0
+  for number in numbers {
+    case = case_folder.load(folder, number) catch e {
+      exit_code = report_error(4, e.message)
+      continue
+    }
+
+    if case.closing is not none { continue }
+    entries.push(waiting.entry(number, book.codes, case.recall(book), today) else continue)
+  }
+
+  io.write_stdout(waiting.text(entries, today)) catch e {
+    return report_error(3, "the list couldn't be written: {e}")
+  }
+
+  exit_code
+}
+
 fn main() -> u8 {
   options = cli.read<Options>("intake") catch e { return cli.report(e) }
   source = io.read_text(options.codes.path()) catch e { return report_error(2, "{e}") }
@@ -75,6 +100,10 @@ fn main() -> u8 {
 
   folder = options.cases?.path()
   if folder is some(place) {
+    if options.list {
+      return list_waiting(book, place, interview.today_in(local_zone))
+    }
+
     case_folder.prepare(place) catch e { return report_error(2, "{e}") }
   }
 
