@@ -5,6 +5,10 @@ import ./cases { Case }
 // Why a case can't be used.
 pub data Refused { message: Text }
 
+// An open case, which no other call can take up until this is dropped or its process ends.
+pub type Held { folder: Path, pub readonly number: Int, pub readonly case: Case, lock: io.File }
+  claim @case.closing is none
+
 fn file_of(folder: Path, number: Int) -> Path { "{folder}/{number}.case" }
 
 // The numbers of the folder's cases, in order. Any other file is left alone.
@@ -54,4 +58,47 @@ pub fn add(folder: Path, case: Case) -> Int {
 
     return number
   }
+}
+
+// Takes up an open case for one call.
+pub fn hold(folder: Path, number: Int) -> Held {
+  // What another call saved before it let go of the case isn't missed.
+  claim if succeeds {
+    io.File.lock returned _
+      and after io.File.lock returned _ { last load(_, number) returned result.case }
+  }
+
+  if not numbers(folder).has(number) { fail Refused { message: "there's no case {number}" } }
+  _ = load_open(folder, number)  // So that a case which is refused gets no lock file.
+  check_writable(folder)
+  _ = io.open_to_write(file_of(folder, number), create: false)  // Or it couldn't be replaced.
+
+  lock = open_lock_file(folder, number)
+  lock.lock(wait: 0s) catch io.Error { reason: :busy, .. } {
+    fail Refused { message: "case {number} is in another call right now" }
+  }
+
+  Held { folder, number, case: load_open(folder, number), lock }
+}
+
+// A save puts a new file in the case's place, so the lock is on an empty one beside it. That gets
+// the case's permissions, where `io.lock` would make one that only this user could open.
+fn open_lock_file(folder: Path, number: Int) -> io.File {
+  path: Path = "{folder}/{number}.lock"
+  io.create_new(path, replacing: file_of(folder, number)) catch io.Error { reason: :exists, .. } {
+    io.open_to_write(path, create: false)
+  }
+}
+
+fn load_open(folder: Path, number: Int) -> Case {
+  case = load(folder, number)
+  closing = case.closing else return case
+  fail Refused {
+    message: "case {number} is closed. It ended on {closing.date} with \"{closing.verdict}\"",
+  }
+}
+
+// This is the only way to change a case, and it lets go of it afterward.
+pub fn Held.replace(take self, case: Case) {
+  as_cleanup(() => io.save(file_of(@folder, @number), case.encode()))
 }

@@ -34,8 +34,8 @@ Case is Json { is_saved = true }
 
 // A case as today's codes file sees it.
 pub data Recalled {
-  facts: Facts,  // Just those that still count.
-  is_complaint_dropped: Bool,
+  facts: Facts,                 // Just those that still count.
+  dropped_complaint: Text?,     // The wording that it had.
   dropped_answers: List<Text>,  // The names that these had in the report.
   statement: Text,
 }
@@ -91,15 +91,23 @@ spec fn still_counts(kept: KeptAnswer, id: Str, book: Rulebook) -> Bool {
 
 pub fn Case.recall(self, book: Rulebook) -> Recalled {
   claim result.facts.transaction == @transaction and result.statement == @statement
-  claim result.is_complaint_dropped
-    == (@complaint is some(kept) and book.complaints.get(kept.id) != kept.wording)
-  claim result.facts.complaint == if result.is_complaint_dropped { none } else { @complaint?.id }
+  claim match @complaint {
+    some(kept) if book.complaints.get(kept.id) != kept.wording =>
+      result.dropped_complaint == kept.wording and result.facts.complaint is none
+    else => result.dropped_complaint is none and result.facts.complaint == @complaint?.id
+  }
+
   claim every id, kept in @answers { result.facts.answers.has(id) == still_counts(kept, id, book) }
   claim every id, answer in result.facts.answers { @answers.get(id)?.answer == answer }
 
-  is_complaint_dropped = @complaint is some(kept) and book.complaints.get(kept.id) != kept.wording
-  var facts = Facts { transaction: @transaction, complaint: none }
-  if not is_complaint_dropped { facts.complaint = @complaint?.id }
+  var facts = Facts { transaction: @transaction, complaint: none }, dropped_complaint: Text? = none
+  if @complaint is some(kept) {
+    if book.complaints.get(kept.id) == kept.wording {
+      facts.complaint = kept.id
+    } else {
+      dropped_complaint = kept.wording
+    }
+  }
 
   var dropped_answers = List<Text>()
   for id, kept in @answers {
@@ -110,7 +118,7 @@ pub fn Case.recall(self, book: Rulebook) -> Recalled {
     }
   }
 
-  Recalled { facts, is_complaint_dropped, dropped_answers, statement: @statement }
+  Recalled { facts, dropped_complaint, dropped_answers, statement: @statement }
 }
 
 // Returns none if the file lacks the question, or the choice that was made.

@@ -75,6 +75,6 @@ test "a new name in the report drops nothing" {
 test "a complaint is dropped if its id or wording has changed" {
   changed = samples.codes_text().replace(each("not_received", "It never came"), "other")
   recalled = referred(:cut_short, "not_received", "").recall(rulebook.parse(changed))
-  expect recalled.is_complaint_dropped and recalled.facts.complaint is none
+  expect recalled.dropped_complaint == "It never came" and recalled.facts.complaint is none
   expect recalled.facts.answers.size == 2
 }

@@ -2,6 +2,7 @@
 import time { Date }
 import zone { Zone }
 import ./ask
+import ./cases { Recalled }
 import ./facts {
   Answer, Facts, Opening, Transaction, read_amount, read_date_answer, read_transaction_date,
 }
@@ -20,7 +21,12 @@ type Interview {
   statement: Text = "",
 }
 
+// How a resumed call ended. It's confirmed once the interviewer has said that the facts are true.
+pub data Callback { outcome: Outcome, statement: Text, is_confirmed: Bool }
+
 type Action = finish | correct | polish | refer
+
+const refer_choice = "Refer for another reason"
 
 spec fn two_qualify(codes: [Code], facts: Facts, today: Date) -> Bool {
   any j in 0..codes.size {
@@ -131,6 +137,106 @@ pub fn conduct(book: Rulebook, zone: Zone) -> (Outcome, Text) {
   (outcome, interview.statement)
 }
 
+// Takes up a kept case where its last call left off.
+pub fn resume(book: Rulebook, zone: Zone, kept: Recalled) -> Callback {
+  claim is_justified(result.outcome, book.codes)
+  claim last today_in returned day and day == result.outcome.today()
+  claim is_date_read_last()
+  claim if not result.outcome.is_cut_short() {
+    result.outcome.known() is :facts(listed) and is_updated(listed, kept.facts)
+  }
+
+  claim result.outcome.is_cut_short() or not result.statement.is_blank()
+  claim never uses ask_question except [ask_follow_up, correct]
+
+  // Until the yes, nothing new is asked about, and the call can't end with a verdict.
+  claim if result.is_confirmed { last is_still_true returned true }
+  claim before follow_up(_, _, _) { last is_still_true returned true }
+  claim result.is_confirmed
+    or (result.outcome is :referred(referral)
+      and referral.reason is :cut_short | :by_interviewer(_))
+
+  var interview = Interview {
+    book,
+    zone,
+    began: today_in(zone),
+    heard: kept.facts,
+    statement: kept.statement,
+  }
+
+  say_what_is_dropped(kept)
+  if kept.dropped_complaint is not none {
+    interview.heard.complaint = ask_complaint(book) catch ask.Ended {} {
+      Transaction { date, amount, merchant } = kept.facts.transaction
+      outcome = referral(:cut_short, :opening(Opening { date, amount, merchant }), today_in(zone))
+      return Callback { outcome, statement: kept.statement, is_confirmed: false }
+    }
+  }
+
+  early_end = interview.confirm() catch ask.Ended {} { Reason.cut_short }
+  outcome = if early_end is some(reason) {
+    interview.refer(reason)
+  } else {
+    interview.run() catch ask.Ended {} { interview.refer(:cut_short) }
+  }
+
+  Callback { outcome, statement: interview.statement, is_confirmed: early_end is none }
+}
+
+fn say_what_is_dropped(kept: Recalled) {
+  why = "is dropped, since the codes file no longer has it as it was asked."
+  if kept.dropped_complaint is some(wording) { ask.say("The complaint \"{wording}\" {why}") }
+  for fact in kept.dropped_answers { ask.say("The answer for \"{fact}\" {why}") }
+}
+
+// Goes over the facts until the interviewer says that they're all true, and then returns none. If
+// the interviewer refers the call instead, it returns the reason.
+fn Interview.confirm(edit self) -> Reason? {
+  claim @book.codes == (old @book).codes
+  claim if succeeds {
+    is_updated(@heard, old @heard) and keeps_answers(@heard, old @heard)
+  }
+
+  claim if succeeds {
+    match result {
+      none => last is_still_true returned true
+      some(reason) => reason is :by_interviewer(_) and not @statement.is_blank()
+    }
+  }
+
+  loop {
+    invariant is_updated(@heard, old @heard) and keeps_answers(@heard, old @heard)
+
+    if is_still_true(@book, @zone, @heard, @statement) { return none }
+
+    // Any of them may matter on the day, so the menu has all that were shown.
+    if correct(@book, @zone, copy @heard, [refer_choice], edit @heard) {
+      why = ask_for_reason()
+      @take_missing_statement()
+      return :by_interviewer(why)
+    }
+  }
+}
+
+fn is_still_true(book: Rulebook, zone: Zone, heard: Facts, statement: Str) -> Bool {
+  claim if succeeds and result { last ask.yes_or_no returned true }
+
+  for line in report.account_lines(book, :facts(heard), statement, today_in(zone)) { ask.say(line) }
+  ask.say("")
+  if not ask.yes_or_no("Is all of this still true?") { return false }
+
+  // The desk that kept the case may be a day ahead of this one. A new call would refuse its date.
+  if heard.transaction.date <= today_in(zone) { return true }
+  ask.say("The transaction date can't be later than today.")
+  false
+}
+
+fn Interview.take_missing_statement(edit self) {
+  if @statement.is_blank() { @statement = statement.take_down() }
+}
+
+fn ask_for_reason() -> Text { ask.words("Reason for the referral") }
+
 pub fn today_in(zone: Zone) -> Date { zone.to_local(Clock.now()).date }
 
 fn referral(reason: Reason, known: Known, today: Date) -> Outcome {
@@ -164,7 +270,7 @@ fn Interview.run(edit self) -> Outcome {
   }
 
   _ = follow_up(@book, @zone, edit @heard)
-  @statement = statement.take_down()
+  @take_missing_statement()
 
   loop {
     invariant is_updated(@heard, old @heard)
@@ -179,9 +285,12 @@ fn Interview.run(edit self) -> Outcome {
         if today_in(@zone) == outcome.today() { return outcome }
         ask.say("The date has changed, so the codes are being checked again.")
       }
-      :correct => correct(@book, @zone, outcome.today(), edit @heard)
+      :correct => {
+        shown = narrowing.relevant_facts(@book.codes, @heard, [outcome.today()])
+        _ = correct(@book, @zone, shown, [], edit @heard)
+      }
       :polish => @statement = statement.polish(@statement)
-      :refer => return @refer(:by_interviewer(ask.words("Reason for the referral")))
+      :refer => return @refer(:by_interviewer(ask_for_reason()))
     }
   }
 }
@@ -261,31 +370,35 @@ fn review(book: Rulebook, outcome: Outcome) -> Action {
     (:finish, finish),
     (:correct, "Review or correct the facts"),
     (:polish, "Polish the statement in your editor"),
-    (:refer, "Refer for another reason"),
+    (:refer, refer_choice),
   ]
 
   actions[ask.menu("What next?", actions.map(action => action.1))].0
 }
 
-fn correct(book: Rulebook, zone: Zone, decided_on: Date, edit heard: Facts) {
+// Offers the facts that are shown, and then any other choices. Returns true if one of those is
+// made.
+fn correct(book: Rulebook, zone: Zone, shown: Facts, others: [Text], edit heard: Facts) -> Bool {
   claim if succeeds { is_updated(heard, old heard) }
   claim keeps_answers(heard, old heard)
   claim if succeeds { is_safely_changed(heard, old heard, book.codes) }
   claim if fails { heard == old heard }
 
-  shown = narrowing.relevant_facts(book.codes, heard, [decided_on])
   lines = report.fact_lines(book, shown, today_in(zone))
-  match ask.menu("Which is wrong?", ["Nothing, go back"] + lines) {
+  match ask.menu("Which is wrong?", ["Nothing, go back"] + lines + others) {
     0 => {}
     1 => heard.transaction.date = ask_date(zone)
     2 => heard.transaction.amount = ask_amount()
     3 => heard.transaction.merchant = ask_merchant()
     4 => heard.complaint = ask_complaint(book)
+    position if position > lines.size => return true
     position => {
       id = shown.answers.keys()[position - 5]
       heard.answers[id] = ask_question(book, id, zone, heard)
     }
   }
+
+  false
 }
 
 fn ask_date(zone: Zone) -> Date {

@@ -18,10 +18,16 @@ import ./waiting
 data Options {
   codes: cli.File,   // the issuer's file of reason codes
   cases: cli.File?,  // keep each call as a case in this folder
+  resume: Int?,      // take up this open case
   list: Bool,        // list the open cases that a code could still take
-} where not list or cases is not none, "--list needs --cases"
+}
+  where resume is none or cases is not none, "--resume needs --cases",
+    not list or cases is not none, "--list needs --cases",
+    not list or resume is none, "--resume and --list exclude each other"
 
-Options is cli.Cli { codes as "CODES", cases as "--cases FOLDER" }
+Options is cli.Cli {
+  codes as "CODES", cases as "--cases FOLDER", resume as "--resume N"
+}
 
 fn report_error(exit_code: u8, message: Str) -> u8 {
   io.report(exit_code, "intake: {system.unquoted_line(message)}")
@@ -44,6 +50,44 @@ fn take_call(book: rulebook.Rulebook, local_zone: zone.Zone, folder: Path?) -> u
 fn keep_new(folder: Path?, case: cases.Case?) -> Keeping {
   (some(place), some(new_case)) = (folder, case) else return :no_case
   :kept(as_cleanup(() => case_folder.add(place, new_case)) catch e { return not_kept(e) })
+}
+
+fn resume_case(book: rulebook.Rulebook, local_zone: zone.Zone, folder: Path, number: Int) -> u8 {
+  held = case_folder.hold(folder, number) catch e {
+    return match e {
+      case_folder.Refused(refused) => report_error(2, refused.message)
+      io.Error(error) => report_error(2, "{error}")
+    }
+  }
+
+  call_back(book, local_zone, held)
+}
+
+fn call_back(book: rulebook.Rulebook, local_zone: zone.Zone, take held: case_folder.Held) -> u8 {
+  claim interview.resume.calls.size == 1 and io.write_stdout.calls.size == 1
+  claim before io.write_stdout(printed) {
+    last interview.resume returned call
+      and last keep_again returned keeping
+      and printed == report.text(book, call.outcome, call.statement, keeping).bytes
+  }
+
+  call = interview.resume(book, local_zone, held.case.recall(book))
+  keeping = keep_again(book, held, call)
+  text = report.text(book, call.outcome, call.statement, keeping)
+  print_report(text, exit_code_for(call.outcome, keeping))
+}
+
+fn keep_again(
+  book: rulebook.Rulebook,
+  take held: case_folder.Held,
+  call: interview.Callback,
+) -> Keeping {
+  number = held.number
+  if call.outcome.is_cut_short() and not call.is_confirmed { return :kept(number) }
+
+  case = cases.of_call(book, call.outcome, call.statement) else panic("the call has a complaint")
+  held.replace(case) catch e { return not_kept(e) }
+  :kept(number)
 }
 
 fn not_kept(why: io.Error) -> Keeping {
@@ -92,26 +136,30 @@ fn list_waiting(book: rulebook.Rulebook, folder: Path, today: time.Date) -> u8 {
   exit_code
 }
 
+// A signal only cancels the open question, so that the call still ends with a referral. A write
+// that's stuck can then take 7 s to give up, and there has to be time left to show the report.
+fn until_signal(call: fn() -> u8) -> u8 {
+  (exit_code, received) = sockets.until_signal([:int, :term, :hup], 10s, call)
+  if received is some(signal) { Signals.exit_with_signal(signal) }
+  exit_code
+}
+
 fn main() -> u8 {
   options = cli.read<Options>("intake") catch e { return cli.report(e) }
   source = io.read_text(options.codes.path()) catch e { return report_error(2, "{e}") }
   book = rulebook.parse(source) catch e { return report_error(2, "the codes file: {e.message}") }
   local_zone = zone.local(system.time_zone()) catch e { return report_error(2, "{e}") }
 
-  folder = options.cases?.path()
-  if folder is some(place) {
-    if options.list {
-      return list_waiting(book, place, interview.today_in(local_zone))
-    }
-
-    case_folder.prepare(place) catch e { return report_error(2, "{e}") }
+  given = options.cases else return until_signal(() => take_call(book, local_zone, none))
+  folder = given.path()
+  if options.list {
+    return list_waiting(book, folder, interview.today_in(local_zone))
   }
 
-  // A signal only cancels the open question, so that the call still ends with a referral. A write
-  // that's stuck can then take 7 s to give up, and there has to be time left to show the report.
-  (exit_code, received) =
-    sockets.until_signal([:int, :term, :hup], 10s, () => { take_call(book, local_zone, folder) })
+  if options.resume is some(number) {
+    return until_signal(() => resume_case(book, local_zone, folder, number))
+  }
 
-  if received is some(signal) { Signals.exit_with_signal(signal) }
-  exit_code
+  case_folder.prepare(folder) catch e { return report_error(2, "{e}") }
+  until_signal(() => take_call(book, local_zone, folder))
 }

@@ -47,19 +47,25 @@ pub fn text(book: Rulebook, outcome: Outcome, statement: Str, keeping: Keeping =
     :not_kept => lines.push("Case: not kept")
   }
 
-  known = match outcome.known() {
-    :opening(opening) => opening_lines(opening, outcome.today())
-    :facts(facts) => fact_lines(book, facts, outcome.today())
+  lines += account_lines(book, outcome.known(), statement, outcome.today())
+  lines.map(line => printf.replace_control_chars(line) + "\n").join("")
+}
+
+// The facts and the statement, each under its heading and after a blank line.
+pub fn account_lines(book: Rulebook, known: Known, statement: Str, today: Date) -> List<Text> {
+  listed = match known {
+    :opening(opening) => opening_lines(opening, today)
+    :facts(facts) => fact_lines(book, facts, today)
   }
 
-  if not known.is_empty() { lines += ["", "Facts:"] }
-  for line in known { lines.push("  {line}") }
+  var lines = List<Text>()
+  if not listed.is_empty() { lines += ["", "Facts:"] }
+  for line in listed { lines.push("  {line}") }
 
   lines += ["", "Statement:"]
   if statement.is_blank() { lines.push("  (none taken)") }
   for line in statement.trim().lines() { lines.push("  {line.replace("\t", " ")}".trim_end()) }
-
-  lines.map(line => printf.replace_control_chars(line) + "\n").join("")
+  lines
 }
 
 // The code and its deadline, or else the referral and where each of the complaint's codes stands.

@@ -13,7 +13,7 @@ pub type Entry { number: Int, chance: Chance, amount: rulebook.Money, merchant: 
 
 // If the complaint is dropped, it could turn out to be any of the code's own.
 spec fn could_take(code: Code, case: Recalled, day: Date) -> Bool {
-  if case.is_complaint_dropped {
+  if case.dropped_complaint is not none {
     any complaint in code.complaints { is_possible(code, Facts { ..case.facts, complaint }, day) }
   } else {
     is_possible(code, case.facts, day)
@@ -46,7 +46,7 @@ fn chance_with(code: Code, case: Recalled, today: Date) -> Chance? {
   claim if result is some(chance) { is_given_by(chance, code, case, today) }
 
   var facts = copy case.facts
-  if case.is_complaint_dropped { facts.complaint = code.complaints[0] }
+  if case.dropped_complaint is not none { facts.complaint = code.complaints[0] }
   from = try first_possible_day(code, facts, today)
   Chance { from, file_by: eligibility.deadline(code, facts.transaction.date) }
 }
