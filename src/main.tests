@@ -5,6 +5,7 @@ import server/scenarios {
 }
 import file_details
 import random
+import tasks
 import unix
 import ./model
 import ./player { Ending, Played }
@@ -1186,5 +1187,92 @@ test "a case is in one call at a time, and a killed call leaves it as it was" wi
     desk.signal(:kill)
     expect desk.wait_for_exit(1s) is not none
     expect resume(1).stderr == lamp_account + still_true
+  })
+}
+
+test "whatever fails in a new call, no case is lost or damaged, and its number is its own"
+    with scenarios {
+  has_earlier_case = each(false, true)
+  in_january(() => {
+    if has_earlier_case { _ = keep(lamp_call) }
+    result = simulate(() => keep(lamp_call.replace("Lamp Shop", "Rug Shop")))
+    scenarios.power_loss()
+
+    go_to("2027-01-07")
+    expect keep(lamp_call).exit_code == 0
+    lines = listed()
+    expect lines.count(line => line.ends_with("Lamp Shop")) == if has_earlier_case { 2 } else { 1 }
+    if case_of(result.stdout)?.to_int() is some(number) {
+      // Input that fails cuts the call short, perhaps before the date.
+      line = if result.stdout.contains("Promised delivery: ") {
+        waits(number)
+      } else {
+        ready(number)
+      }
+
+      expect lines.has(line.replace("Lamp Shop", "Rug Shop"))
+    }
+  })
+}
+
+test "whatever fails in a resumed call, its case is as it was or as the call ended" with scenarios {
+  in_january(() => {
+    for _ in 0..3 { _ = keep(lamp_call) }
+    go_to("2027-01-22")
+    _ = resume(2, "y\ny\n")
+    _ = resume(3, "y\ny\n" + finish)
+    (as_it_was, cut_short, closed) = (stored(1), stored(2), stored(3))
+
+    // After a jump in the date, it would rightly be a call on another day.
+    result = simulate(except: [:clock_jump], () => resume(1, "y\ny\n" + finish))
+    scenarios.power_loss()
+
+    expect [as_it_was, cut_short, closed].has(stored(1))
+    if result.exit_code == 0 { expect stored(1) == closed }
+    if result.exit_code == 1 {
+      is_contacted = result.stdout.contains("Merchant contacted: yes")
+      expect stored(1) == if is_contacted { cut_short } else { as_it_was }
+    }
+
+    // Nothing is left that would keep the next call out.
+    expect resume(1).exit_code == if stored(1) == closed { 2 } else { 1 }
+  })
+}
+
+test "desks that keep cases at once each get a number of their own" with scenarios {
+  in_january(() => {
+    results = simulate(only: [], () => tasks.map_index(3, desk => {
+      keep(lamp_call.replace("Lamp Shop", "Shop {desk}"))
+    }))
+
+    lines = listed()
+    expect lines.size == 3
+    for desk, result in results {
+      number = case_of(result.stdout)?.to_int() else panic("the case was kept")
+      expect lines.get(number - 1) == waits(number).replace("Lamp Shop", "Shop {desk}")
+    }
+  })
+}
+
+test "of two desks that close a case at once, one is refused" with scenarios {
+  inputs = ["y\ny\n" + finish, "n\n7\nIt came\n"]
+  after_lamp_call(() => {
+    results = simulate(only: [], () => tasks.map_index(2, desk => resume(1, inputs[desk])))
+    expect results.map(result => result.exit_code).sorted() == [0, 2]
+    closer = results.first_where(result => result.exit_code == 0) else panic("one closed it")
+    expect resume(1).stderr.ends_with("with \"{verdict(closer)}\"\n")
+  })
+}
+
+test "the list sees a case whole, even while it's being kept or replaced" with scenarios {
+  after_lamp_call(() => {
+    list = "{with_cases} --list"
+    scenarios.check_concurrent(with_cases, list, reads: [list], first_input: lamp_call)
+    scenarios.check_concurrent(
+      "{with_cases} --resume 1",
+      list,
+      reads: [list],
+      first_input: later_promise + "y\n" + finish,
+    )
   })
 }
