@@ -670,15 +670,18 @@ test "a signal refers the call, and then ends the program" with scenarios {
   })
 }
 
+fn draw_sound_codes(edit rng: random.Rng) -> List<model.ModelCode> {
+  loop {
+    codes = model.draw_codes(edit rng).filter(code => code.can_be_met())
+    if not codes.is_empty() { return codes }
+  }
+}
+
 // Plays each call on a codes file of its own.
 fn play_drawn_calls(seed: u64, count: Size) -> List<Played> {
   var rng = random.new(seed)
   List.filled_by(count, _ => {
-    var codes = List<model.ModelCode>()
-    while codes.is_empty() {
-      codes = model.draw_codes(edit rng).filter(code => code.can_be_met())
-    }
-
+    codes = draw_sound_codes(edit rng)
     scenarios.write_file("drawn", model.codes_file(codes))
     player.play(codes, u64(rng.below(1 << 60)))
   })
@@ -1274,5 +1277,30 @@ test "the list sees a case whole, even while it's being kept or replaced" with s
       reads: [list],
       first_input: later_promise + "y\n" + finish,
     )
+  })
+}
+
+// Plays a case through up to four calls back, between which the codes may change.
+fn play_drawn_case(edit rng: random.Rng) -> List<Ending> {
+  var codes = draw_sound_codes(edit rng)
+  files = List.filled_by(5, _ => {
+    if rng.below(3) == 0 { codes = draw_sound_codes(edit rng) }
+    copy codes
+  })
+
+  player.play_case(files, u64(rng.below(1 << 60)))
+}
+
+test "a drawn case is listed, resumed and judged as a plain model says" (seed: u64) with scenarios {
+  var rng = random.new(seed)
+  at_desk(() => { _ = play_drawn_case(edit rng) })
+}
+
+test "drawn cases reach every ending when they're resumed" with scenarios {
+  set_time_limit(120s)
+  var rng = random.new(1)
+  at_desk(() => {
+    endings = List.filled_by(200, _ => play_drawn_case(edit rng)).join([])
+    for ending in Ending.all { expect endings.has(ending) }
   })
 }

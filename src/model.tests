@@ -153,6 +153,18 @@ pub fn query(codes: [ModelCode], story: Story, topic: Topic, day: Int) -> Text? 
   "That is {distance} before the transaction. Is it right?"
 }
 
+// What the list has to say of an open case, if anything. It tries each day up to the last deadline.
+pub fn waiting(codes: [ModelCode], story: Story) -> Text? {
+  for today in story.today..=try codes.map(code => code.deadline(story)).max() {
+    remaining = codes.filter(code => code.remains(Story { ..story, today }))
+    file_by = remaining.map(code => code.deadline(story)).min() else continue
+    state: Text = if today == story.today { "ready" } else { "waits until {date(today)}" }
+    return "{state}, file by {date(file_by)}"
+  }
+
+  none
+}
+
 pub fn ModelCode.is_refused_for(self, topic: Topic, story: Story) -> Bool {
   @covers(story) and @true_refusals(story).any(reason => reason.contains("\"{topic.name}\""))
 }

@@ -1,7 +1,7 @@
 // An interviewer who answers whatever the running program asks, at random. The player remembers
 // what was typed last for each fact, and has the model judge every question and the report.
 import random { Rng }
-import server/scenarios { HostProcess, move_clock, start_command, wait }
+import server/scenarios { HostProcess, move_clock, run_command, start_command, wait }
 import ./model { Color, Complaint, ModelCode, Said, Story, Topic, date, pick }
 
 pub type Ending = code | no_code | several | referred | cut_short
@@ -11,6 +11,8 @@ pub data Played { ending: Ending, corrections: Int, days: Int }
 // The last question on the screen. `above` has the lines since the previous answer.
 data Prompt { above: List<Text>, question: Text, choices: List<Text> }
 
+const no_statement = "(none taken)"
+
 type Player {
   rng: Rng,
   codes: List<ModelCode>,
@@ -18,9 +20,16 @@ type Player {
   seen: Size = 0,  // How much of standard error has been read.
   story: Story = Story {},
   opening: Map<Text, Text> = Map(),  // The merchant and the like, by their names in the report.
-  statement: Text = "(none taken)",
+  statement: Text = no_statement,
   corrections: Int = 0,
+  began: Int = 0,
+  has_cases: Bool = false,
+  is_resumed: Bool = false,
+  is_confirmed: Bool = false,
 }
+
+// What a case has to hold: the facts that its last report listed, and the statement.
+data Kept { story: Story, opening: Map<Text, Text>, statement: Text, is_open: Bool }
 
 data HungUp {}
 
@@ -30,9 +39,75 @@ pub fn play(codes: [ModelCode], seed: u64) -> Played {
   var player = Player { rng: random.new(seed), codes, desk: start_command("drawn") }
   ending = player.hold_call() catch HungUp {} { Ending.cut_short }
 
-  expect player.desk.wait_for_exit(1m) == if ending == :cut_short { 1 } else { 0 }
-  player.check_report(ending)
+  _ = player.check_ending(ending)
   Played { ending, corrections: player.corrections, days: player.story.today + 1 }
+}
+
+// Plays a call that's kept in a new folder, and calls back while its case is open, each time with
+// the next of these codes files. Returns how the resumed calls ended.
+pub fn play_case(files: [List<ModelCode>], seed: u64) -> List<Ending> {
+  move_clock(date(0).start_of_day() + 12h - Clock.now())
+  command = "drawn --cases cases-{seed}"
+  scenarios.write_file("drawn", model.codes_file(files[0]))
+  var player = Player {
+    rng: random.new(seed),
+    codes: files[0],
+    desk: start_command(command),
+    has_cases: true,
+  }
+
+  first_ending = player.hold_call() catch HungUp {} { Ending.cut_short }
+  var kept = player.check_ending(first_ending) else return []
+
+  var endings = List<Ending>()
+  for codes in files[1..] {
+    today = player.story.today + player.rng.below(3)
+    move_clock(date(today).start_of_day() + 12h - Clock.now())
+    scenarios.write_file("drawn", model.codes_file(codes))
+    kept.story.today = today
+    expect run_command("{command} --list") == scenarios.CommandResult { stdout: kept.list(codes) }
+
+    player = Player {
+      rng: player.rng,
+      codes,
+      desk: start_command("{command} --resume 1"),
+      story: kept.story,
+      opening: kept.opening,
+      statement: kept.statement,
+      began: today,
+      has_cases: true,
+      is_resumed: true,
+    }
+
+    if not kept.is_open {
+      expect player.desk.wait_for_exit(1m) == 2 and player.desk.stderr().contains("is closed")
+      break
+    }
+
+    ending = player.call_back() catch HungUp {} { Ending.cut_short }
+    replaced = player.check_ending(ending) else panic("the case has a complaint")
+    if ending != :cut_short or player.is_confirmed { kept = replaced }
+    endings.push(ending)
+  }
+
+  endings
+}
+
+fn Kept.list(self, codes: [ModelCode]) -> Text {
+  if not @is_open { return "" }
+  state = model.waiting(codes, @story) else return ""
+  "1 {state}: {@story.amount}.00 {@opening.get("Merchant") else panic("it was given")}\n"
+}
+
+// Returns what's kept of the call, or none if its complaint wasn't chosen.
+fn Player.check_ending(self, ending: Ending) -> Kept? {
+  expect @desk.wait_for_exit(1m) == if ending == :cut_short { 1 } else { 0 }
+  story = @check_report(ending)
+  if not @opening.has("Complaint") { return none }
+
+  is_covered = @codes.any(code => code.covers(story))
+  is_open = ending == :cut_short or (ending == :no_code and is_covered)
+  Kept { story, opening: @opening, statement: @statement, is_open }
 }
 
 fn Player.next_prompt(edit self) -> Prompt {
@@ -79,9 +154,47 @@ fn Player.hold_call(edit self) -> Ending {
     @answer(fact, @next_prompt())
   }
 
-  prompt = @follow_up()
-  expect prompt.question == "Cardholder's statement:"
-  @take_statement()
+  @go_on()
+}
+
+fn Player.call_back(edit self) -> Ending {
+  loop {
+    prompt = @next_prompt()
+    expect prompt.question == "Is all of this still true? [y/n]"
+    shown = prompt.above.filter_map(line => line.strip_prefix("  ")).map(line => "{line}")
+    expect shown.last() == @statement
+    expect @check_facts(shown[..shown.size - 1]).said == @story.said
+
+    if @rng.below(3) > 0 {
+      @type_line("y")
+      @is_confirmed = true
+      return @go_on()
+    }
+
+    @type_line("n")
+    menu = @next_prompt()
+    expect menu.choices.last() == "Refer for another reason"
+    if @rng.below(8) == 0 {
+      @refer(menu)
+      if @statement == no_statement { @take_statement(@next_prompt()) }
+      return :referred
+    }
+
+    facts = Prompt { ..menu, choices: menu.choices[..menu.choices.size - 1] }
+    expect facts.choices.size == shown.size
+    @correct(facts)
+  }
+}
+
+fn Player.refer(edit self, menu: Prompt) {
+  @choose(menu, "Refer")
+  expect @next_prompt().question == "Reason for the referral:"
+  @type_line("Odd")
+}
+
+// Plays the rest of a call, from its follow-ups on.
+fn Player.go_on(edit self) -> Ending {
+  if @statement == no_statement { @take_statement(@follow_up()) }
 
   for _ in 0..100 {
     menu = @follow_up()
@@ -93,17 +206,14 @@ fn Player.hold_call(edit self) -> Ending {
     shown_on = @story.today
     match @rng.below(12) {
       0 => {
-        @choose(menu, "Refer")
-        expect @next_prompt().question == "Reason for the referral:"
-        @type_line("Odd")
+        @refer(menu)
         return :referred
       }
       1 => {
         @choose(menu, "Polish")
         expect @next_prompt().question == "Type the statement again here? [y/n]"
         @type_line("y")
-        expect @next_prompt().question == "Cardholder's statement:"
-        @take_statement()
+        @take_statement(@next_prompt())
       }
       2..=4 => {
         @choose(menu, "Finish")
@@ -111,7 +221,7 @@ fn Player.hold_call(edit self) -> Ending {
       }
       else => {
         @choose(menu, "Review")
-        @correct()
+        @correct(@next_prompt())
       }
     }
   }
@@ -119,7 +229,8 @@ fn Player.hold_call(edit self) -> Ending {
   panic("one turn in three ends the call")
 }
 
-fn Player.take_statement(edit self) {
+fn Player.take_statement(edit self, prompt: Prompt) {
+  expect prompt.question == "Cardholder's statement:"
   statement = "Statement {@rng.below(1000)}"
   @type_line(statement)
   @statement = statement
@@ -137,8 +248,7 @@ fn Player.follow_up(edit self) -> Prompt {
   }
 }
 
-fn Player.correct(edit self) {
-  menu = @next_prompt()
+fn Player.correct(edit self, menu: Prompt) {
   expect menu.question == "Which is wrong?" and menu.choices[0] == "Nothing, go back"
   _ = @check_facts(menu.choices[1..])
 
@@ -310,9 +420,11 @@ fn Player.check_facts(self, lines: [Text]) -> Story {
   listed
 }
 
-fn Player.check_report(self, ending: Ending) {
+// Returns the story that the report's facts tell.
+fn Player.check_report(self, ending: Ending) -> Story {
   report = @desk.stdout()
-  (verdict, rest) = report.cut_text("Interview date: {date(@story.today)}\n\n")
+  case_line = if @has_cases and @opening.has("Complaint") { "Case: 1\n" } else { "" }
+  (verdict, rest) = report.cut_text("Interview date: {date(@story.today)}\n{case_line}\n")
   (facts, statement) = (rest else panic("{report} is dated today")).cut_text("Statement:\n")
   expect statement == "  {@statement}\n"
   @check_verdict(verdict.lines().map(line => "{line}"), ending)
@@ -328,7 +440,7 @@ fn Player.check_report(self, ending: Ending) {
 
   // Each answer that's listed was for a code that the earlier ones hadn't ruled out, or is a true
   // reason for refusing one.
-  days = if ending is :referred | :cut_short { [0, @story.today] } else { [@story.today; 2] }
+  days = if ending is :referred | :cut_short { [@began, @story.today] } else { [@story.today; 2] }
   var so_far = Story { ..listed, said: Map() }
   for topic, said in listed.said {
     expect days.any(today => @codes.any(code => {
@@ -339,6 +451,10 @@ fn Player.check_report(self, ending: Ending) {
     so_far.said[topic] = said
   }
 
-  // A call with no corrections, on one day, has no needless answers to leave out.
-  if @corrections == 0 and @story.today == 0 { expect listed.said.keys() == @story.said.keys() }
+  // A new call with no corrections, on one day, has no needless answers to leave out.
+  if not @is_resumed and @corrections == 0 and @story.today == 0 {
+    expect listed.said.keys() == @story.said.keys()
+  }
+
+  listed
 }
