@@ -4,6 +4,7 @@
 import datetime
 import json
 import os
+import shutil
 import subprocess
 
 count = 1000
@@ -38,3 +39,22 @@ deadline = today + datetime.timedelta(36500)
 assert report[:2] == [f"Code: K{count - 1} (Large)", f"Filing deadline: {deadline}"], report[:2]
 assert sum(line.startswith("  Is ") for line in report) == count
 assert report[-1] == "  " + statement
+
+
+def with_cases(*options, typed=""):
+    return subprocess.run(
+        [os.environ["PROGRAM"], "codes.json", "--cases", "cases", *options],
+        input=typed, capture_output=True, text=True, timeout=60,
+    )
+
+
+# The same call is cut short at its last menu, listed among 200 like it, and resumed.
+assert with_cases(typed="\n".join(answers[:-1])).returncode == 1
+for number in range(2, 201):
+    shutil.copy("cases/1.case", f"cases/{number}.case")
+
+assert with_cases("--list").stdout.splitlines() == [
+    f"{number} ready, file by {deadline}: 5.00 Shop" for number in range(1, 201)
+]
+resumed = with_cases("--resume", "200", typed="y\n1\n").stdout.splitlines()
+assert resumed == report[:3] + ["Case: 200"] + report[3:]
