@@ -49,6 +49,9 @@ fn check_writable(folder: Path) {
 // Keeps a new case, and returns its number. A save never takes a name that's in use, so if another
 // desk gets to a number first, this tries the next.
 pub fn add(folder: Path, case: Case) -> Int {
+  claim if succeeds { last io.save_new(_, case.encode()) returned _ }
+  claim never uses files except [files.read, io.save_new]
+
   var number = numbers(folder).last() else 0
   loop {
     number = number.checked_add(1) else fail io.error(folder, :too_large)

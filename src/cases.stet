@@ -42,10 +42,28 @@ pub data Recalled {
 
 // Returns none if the call ended before its complaint was chosen.
 pub fn of_call(book: Rulebook, outcome: Outcome, statement: Str) -> Case? {
+  claim (result is none) == (outcome.known() is :opening(_))
+
+  // With the same file, the next call recalls just what this one's report lists.
+  claim if result is some(case) and outcome.known() is :facts(listed) {
+    case.recall(book).facts == listed and case.recall(book).statement == statement
+  }
+
+  // A dispute that has its code can't be taken up and filed again.
+  claim if outcome is :filed(_) { result is some(case) and case.closing is not none }
+
   :facts(facts) = outcome.known() else return none
 
   var answers = Map<Text, KeptAnswer>()
   for id, answer in facts.answers {
+    invariant every done, given in facts.answers {
+      _rest.has(done) or answers.get(done)?.answer == given
+    }
+
+    invariant every done, kept in answers {
+      facts.answers.get(done) == kept.answer and still_counts(kept, done, book)
+    }
+
     wording = wording_of(book, id, answer) else panic("the answer was given to this file")
     answers[id] = KeptAnswer { answer, wording, fact: book.question(id).fact }
   }
@@ -149,5 +167,7 @@ pub fn decode(stored: [u8]) -> Case? {
   if checksum != checksum_line(line).bytes { return none }
   json.decode_saved<Case>(line) catch _ { return none }
 }
+
+pub proof fn a_case_reads_back(case: Case) { claim decode(case.encode()) == case }
 
 fn checksum_line(line: [u8]) -> Text { "{Int(crc.crc32(0, line)).hex(8)}\n" }

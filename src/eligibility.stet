@@ -195,7 +195,15 @@ pub fn first_possible_day(code: Code, facts: Facts, today: Date) -> Date? {
   }
 
   var waited_out = today
-  for condition in code.conditions {
+  for i, condition in code.conditions {
+    invariant epoch_day(waited_out) >= epoch_day(today)
+    invariant every day: Date {
+      if epoch_day(day) >= epoch_day(today) and is_possible(code, facts, day) {
+        epoch_day(waited_out) <= epoch_day(day)
+          and every earlier in code.conditions[..i] { not is_broken(earlier, facts, waited_out) }
+      }
+    }
+
     :wait_full_days(days) = condition.must else continue
     some(:date(since)) = facts.answers.get(condition.question) else continue
     wait_ends = try end_of_wait(since, days)

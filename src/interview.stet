@@ -148,6 +148,7 @@ pub fn resume(book: Rulebook, zone: Zone, kept: Recalled) -> Callback {
 
   claim result.outcome.is_cut_short() or not result.statement.is_blank()
   claim never uses ask_question except [ask_follow_up, correct]
+  claim before ask_follow_up(_, _, id, _, _) { not kept.facts.answers.has(id) }
 
   // Until the yes, nothing new is asked about, and the call can't end with a verdict.
   claim if result.is_confirmed { last is_still_true returned true }

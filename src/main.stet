@@ -6,6 +6,7 @@ import io
 import sockets
 import system
 import time
+import user
 import zone
 import ./case_folder
 import ./cases
@@ -28,6 +29,16 @@ data Options {
 Options is cli.Cli {
   codes as "CODES", cases as "--cases FOLDER", resume as "--resume N"
 }
+
+// A case is made under a name that's free, and is changed only by the call that holds it.
+claim never uses files except [
+  files.read,
+  user.any_editor,
+  case_folder.prepare,
+  case_folder.add,
+  case_folder.hold,
+  case_folder.Held.replace,
+]
 
 fn report_error(exit_code: u8, message: Str) -> u8 {
   io.report(exit_code, "intake: {system.unquoted_line(message)}")
@@ -69,6 +80,12 @@ fn call_back(book: rulebook.Rulebook, local_zone: zone.Zone, take held: case_fol
     last interview.resume returned call
       and last keep_again returned keeping
       and printed == report.text(book, call.outcome, call.statement, keeping).bytes
+  }
+
+  claim before case_folder.Held.replace(_, case) {
+    last interview.resume returned call
+      and (call.is_confirmed or not call.outcome.is_cut_short())
+      and cases.of_call(book, call.outcome, call.statement) == case
   }
 
   call = interview.resume(book, local_zone, held.case.recall(book))
@@ -116,6 +133,16 @@ fn print_report(text: Str, exit_code: u8) -> u8 {
 
 fn list_waiting(book: rulebook.Rulebook, folder: Path, today: time.Date) -> u8 {
   claim never uses files except [files.read]
+  claim before waiting.text(entries, _) {
+    last case_folder.numbers returned numbers
+      and every number in numbers { case_folder.load(_, number) called }
+      and every case_folder.load(_, number) returned case {
+        if case.closing is none
+            and waiting.entry(number, book.codes, case.recall(book), today) is some(entry) {
+          entries.has(entry)
+        }
+      }
+  }
 
   numbers = case_folder.numbers(folder) catch e { return report_error(2, "{e}") }
   var entries = List<waiting.Entry>(), exit_code: u8 = 0

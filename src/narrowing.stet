@@ -209,3 +209,18 @@ pub proof fn a_filing_is_never_early(
   // Today isn't the date that was given, or one of the days of the wait, or any day before them.
   claim every waited in 0..=days { epoch_day(since) + waited < epoch_day(filing.today) }
 }
+
+// Two calls on one day that agree on the facts can't get different verdicts, though each may have
+// heard only some of the answers. So a cardholder gains and loses nothing by calling back.
+pub proof fn calls_that_agree_get_one_code(
+  codes: [Code],
+  index: Int,
+  one: Facts,
+  other: Facts,
+  truth: Facts,
+  today: Date,
+) {
+  require is_excerpt(one, truth), is_excerpt(other, truth), is_only_fit(codes, index, one, today)
+  claim is_possible(codes[index], other, today)
+  claim every i in 0..codes.size { i == index or not qualifies(codes[i], other, today) }
+}

@@ -64,6 +64,11 @@ fn first_chance(codes: [Code], case: Recalled, today: Date) -> Chance? {
 
 // Returns none if no code could ever take the case.
 pub fn entry(number: Int, codes: [Code], case: Recalled, today: Date) -> Entry? {
+  claim every code in codes { is_no_worse(result?.chance, code, case, today) }
+  claim if result is some(found) {
+    found.number == number and any code in codes { is_given_by(found.chance, code, case, today) }
+  }
+
   Entry {
     number,
     chance: try first_chance(codes, case, today),
