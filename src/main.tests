@@ -1304,3 +1304,14 @@ test "drawn cases reach every ending when they're resumed" with scenarios {
     for ending in Ending.all { expect endings.has(ending) }
   })
 }
+
+test "a case is resumed with a terminal's menus, where Enter isn't a yes" with scenarios {
+  after_lamp_call(() => {
+    desk = start_command("{with_cases} --resume 1", has_piped_output: true, has_terminal: true)
+    reply(desk, "still true", "\rn\r")
+    reply(desk, "Refer for another reason", "Refer\r")
+    reply(desk, "Reason for the referral", "It came\r")
+    expect desk.wait_for_exit(1m) == 0
+    expect desk.stdout().starts_with("Referral: the interviewer's decision: It came\n")
+  })
+}
