@@ -64,4 +64,5 @@
 - A yes isn't taken while the kept transaction date is later than today, as it can be at a desk in
   another time zone, since a new call would refuse that date. The menu of corrections opens instead.
 - A case is damaged if it can't be read, or if its file was changed by anything but this program.
-- A folder that can't be written stops a call before its first question, but a full disk doesn't.
+- A folder that can't be made or written stops a call before its first question. A full disk doesn't,
+  if the folder is there.

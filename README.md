@@ -50,6 +50,49 @@ It exits with 0 after a code or a referral, 1 if the call was cut short, 2 if it
 shows the whole report there. Standard output may have the first part of it. If the answers come
 from a file, and a report of megabytes is stuck in a pipe, a signal ends the program before that.
 
+## Cases
+
+    tmp/intake codes.json --cases cases              # a new call, which is kept
+    tmp/intake codes.json --cases cases --list       # who is waiting
+    tmp/intake codes.json --cases cases --resume 1   # the cardholder has called back
+
+**Keeping.** With `--cases`, each call whose complaint was chosen is kept in that folder, with the
+facts that its report lists and the statement. A new call makes the folder if it's missing. The
+report has "Case: 1" under its interview date. The case is open if the call was cut short or ended
+with "no code's conditions are met", and any other ending closes it for good.
+
+If it can't be kept, the program says why, prints the report with "Case: not kept" and exits with 4,
+unless it's 3. A disk that fails at the very end of the save may have the case even so.
+
+**Calling back.** `--resume` judges an open case for today, by today's codes file. A kept complaint
+or answer is dropped, with a message, unless the file still has its id, wording and kind of answer,
+and for a menu, its choice's id and wording. A dropped complaint is asked for first.
+
+You're then shown the facts and the statement, and asked "Is all of this still true?". No lets you
+correct a fact or refer the call. After yes, only what's missing is asked for, and a kept date isn't
+queried again. The ending replaces the case. A call that's killed, or is cut short before the yes,
+leaves it as it was.
+
+**Who is waiting.** `--list` prints the open cases that a code could still take, today or later:
+
+    2 ready, file by 2027-04-02: 49.90 Lamp Shop
+    1 waits until 2027-01-22, file by 2027-05-02: 49.90 Lamp Shop
+
+"Ready" means that some code isn't ruled out today. "File by" is the earliest deadline of the codes
+that aren't ruled out today, or on the day that the case waits for. The list is sorted by it, and
+then by number. If a complaint is dropped, every code counts as covering it. Damaged cases are named
+on standard error, and the exit code is then 4. It's 3 if the list couldn't be written.
+
+These stop the program before any question, with exit code 2: `--resume` or `--list` without
+`--cases`, the two together, a folder that can't be used, and resuming a case that's unknown,
+closed, damaged or in another call.
+
+**The folder.** Several desks may share it, if its disk has file locks. Desks that run as different
+users have to be able to write each other's files, as with a common group and `umask 002`. Case 1 is
+the file `1.case`, which has a checksum, so an edit by hand damages it. An empty `1.lock` appears
+once it has been resumed. A new case gets the number after the highest, so if you remove old cases,
+leave that one.
+
 ## The codes file
 
 codes.json is a made-up sample, and not any card network's rules. The file has three parts.
@@ -102,12 +145,12 @@ These are proved for any codes, any answers and any date of the call:
   on which it's over, and there is such a day unless it's after the year 9999.
 - If the reason is a wait, none of the answers given stands against the code once that wait is over.
 
-These are proved of a whole call, with any corrections and however the date changes:
+These are proved of a whole call, new or resumed, with any corrections and however the date changes:
 - If it ends with a code, "no code" or "more than one", that's the right verdict for the facts that
   it lists, on its interview date. That date is the last one read from the clock, and was read after
   the last menu was answered.
 - Unless it's cut short, each fact that it lists is what was answered the last time that it was
-  asked for.
+  asked for, or else what was kept.
 - Unless it's cut short, no answer is left out that would change whether a code qualifies or is
   ruled out, or would rule it out on a later day.
 - Except to correct it, a follow-up is asked only if the interview has no answer to it, and a code
@@ -119,11 +162,27 @@ These are proved of a whole call, with any corrections and however the date chan
 - If that write fails, the whole report is sent to standard error, unless the program is killed
   first.
 
+These are proved of cases:
+- A resumed call gives a code, or asks a new follow-up, only after its own yes. Except to correct
+  it, it never asks for a kept answer that still counts.
+- If one call gets a code, another on that day whose facts agree with it can't get a different one,
+  or be told that there's none.
+- A kept complaint or answer is dropped exactly when the codes file has changed as described above.
+  With the same file, a case gives back its report's facts and its statement. Its stored form reads
+  back as it was written.
+- A call that ends with a code is kept as a closed case. A resumed case is replaced only by that
+  call's own ending, and not if it's cut short before the yes.
+- A case is replaced only if it was open when it was read, and it's read after its lock is taken.
+  A new one is saved only under a name that's free.
+- The list changes no file. It has an entry for each case that it finds and can read, that's open
+  and that a code could take today or later, with the first such day and that day's earliest
+  deadline.
+
 Once its JSON has been read, a codes file is proved to be accepted exactly when it has none of the
 last four kinds of mistake above. No accepted `min_amount` is negative. Taking the spaces off the
 ends of a code, a choice or a name, before they're compared, is only tested.
 
-The proofs stop at the words and at the clock. These are only tested:
+The proofs stop at the words, the clock and the disk. These are only tested:
 - Reading the file's JSON, turning what's typed into answers, and which fact a choice in the menu of
   corrections asks for again.
 - Turning the clock's time into today's date.
@@ -135,14 +194,21 @@ The proofs stop at the words and at the clock. These are only tested:
   that's cut short lists what's known.
 - That the statement is the one that was last typed or saved.
 - The exit code, and the message about a report that couldn't be written.
+- That no crash, power cut, failing disk or second desk loses or damages a case, changes a closed
+  one, or gives a number twice. That a call's case is saved at all, and which referrals close it.
+- Finding the folder's cases, and telling that one is damaged.
+- The list's wording and order, and that it has no line for any other case.
+- What a resumed call shows before the yes, and that a yes isn't taken for a transaction that's
+  dated after today.
 - The terminal's menus, signals and the editor, and that the editor prints nothing into the report.
 
 Besides fixed calls, the tests play whole random calls on random codes files, with corrections,
 midnights and dropped lines (src/player.tests). A separate plain model judges each question and each
-line of the report (src/model.tests). The sample's codes, with their fifteen days, are compared with
-a model of their own.
+line of the report (src/model.tests). They also keep, list and resume such calls on later days, as
+the codes change. The sample's codes, with their fifteen days, are compared with a model of their
+own.
 
 A few things are checked as it runs, and would stop it with a panic and no report: that an id which
 it looks up is in the codes file, that a code which is still open has a question left, that only an
-answer breaks a condition and only a date breaks a wait, and that a deadline isn't after the year
-9999.
+answer breaks a condition and only a date breaks a wait, that a resumed case has a complaint by the
+time that it's replaced, and that a deadline isn't after the year 9999.

@@ -1,4 +1,5 @@
-// The command: reads the issuer's codes, holds one interview and prints its report.
+// The command: reads the issuer's codes, and then holds one interview and prints its report, or
+// lists the cases that are waiting.
 must only panic explicitly
 
 import cli
