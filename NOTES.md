@@ -37,7 +37,8 @@
   what's pasted.
 - Control characters are printed as U+FFFD, and the statement is indented, so that nothing typed
   can pass for a line of the report.
-- If midnight passes during a call, the codes are checked again for the new day before it can finish.
+- If midnight passes during a call, the codes are checked again for the new day before it can
+  finish.
 - An answer still counts after any other fact is corrected, including the complaint. It isn't asked
   for again, and it can rule out a code whose earlier questions were never asked.
 - The report lists only the answers that a code depends on before it's ruled out, going through the
@@ -48,7 +49,8 @@
 - A call that's referred by the interviewer or cut short after midnight also lists the answers that
   mattered on the day that it began.
 - If the editor fails or saves a blank statement, the statement stays as it was. With no editor set,
-  the interviewer can type it again. With no terminal, what the editor prints goes to standard error.
+  the interviewer can type it again. With no terminal, what the editor prints goes to standard
+  error.
 - If the editor fails or the call is cut short after an edit was saved, the edit is left in the
   temporary folder. The screen names that file, and the report doesn't.
 - A date that the cardholder can't give meets no condition, so a code that needs it is refused.
@@ -64,5 +66,5 @@
 - A yes isn't taken while the kept transaction date is later than today, as it can be at a desk in
   another time zone, since a new call would refuse that date. The menu of corrections opens instead.
 - A case is damaged if it can't be read, or if its file was changed by anything but this program.
-- A folder that can't be made or written stops a call before its first question. A full disk doesn't,
-  if the folder is there.
+- A folder that can't be made or written stops a call before its first question. A full disk
+  doesn't, if the folder is there.

@@ -165,12 +165,12 @@ These are proved of a whole call, new or resumed, with any corrections and howev
 These are proved of cases:
 - A resumed call gives a code, or asks a new follow-up, only after its own yes. Except to correct
   it, it never asks for a kept answer that still counts.
-- If one call gets a code, another on that day whose facts agree with it can't get a different one,
-  or be told that there's none.
+- If one call gets a code, another with the same day and codes, whose facts agree with it, can't get
+  a different one or be told that there's none.
 - A kept complaint or answer is dropped exactly when the codes file has changed as described above.
   With the same file, a case gives back its report's facts and its statement. Its stored form reads
   back as it was written.
-- A call that ends with a code is kept as a closed case. A resumed case is replaced only by that
+- The case that's made of a call with a code is closed. A resumed case is replaced only by that
   call's own ending, and not if it's cut short before the yes.
 - A case is replaced only if it was open when it was read, and it's read after its lock is taken.
   A new one is saved only under a name that's free.
@@ -195,7 +195,8 @@ The proofs stop at the words, the clock and the disk. These are only tested:
 - That the statement is the one that was last typed or saved.
 - The exit code, and the message about a report that couldn't be written.
 - That no crash, power cut, failing disk or second desk loses or damages a case, changes a closed
-  one, or gives a number twice. That a call's case is saved at all, and which referrals close it.
+  one, or gives a number twice. That a call's case is saved, under the number in its report, and
+  which referrals close it.
 - Finding the folder's cases, and telling that one is damaged.
 - The list's wording and order, and that it has no line for any other case.
 - What a resumed call shows before the yes, and that a yes isn't taken for a transaction that's

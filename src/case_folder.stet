@@ -30,6 +30,8 @@ pub fn load(folder: Path, number: Int) -> Case {
 
 // Makes the folder if it's missing, and fails if no case could be kept there.
 pub fn prepare(folder: Path) {
+  claim never uses files except [files.read, io.make_folders, io.create_new, io.remove]
+
   io.make_folders(folder)
   _ = numbers(folder)
   check_writable(folder)
@@ -65,6 +67,14 @@ pub fn add(folder: Path, case: Case) -> Int {
 
 // Takes up an open case for one call.
 pub fn hold(folder: Path, number: Int) -> Held {
+  claim never uses files except [
+    files.read,
+    check_writable,
+    io.open_to_write,
+    io.create_new,
+    io.File.lock,
+  ]
+
   // What another call saved before it let go of the case isn't missed.
   claim if succeeds {
     io.File.lock returned _
