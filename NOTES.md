@@ -1,5 +1,10 @@
 # Notes
 
+## Open question
+- Should a purge also clear an edit of the statement that was left in a desk's temporary folder
+  (see below)? It doesn't. That file isn't tied to a case, and may be on another machine, so rule 14
+  covers only the folder of cases.
+
 ## Rules that must always hold
 1. An interview ends with exactly one code or an explicit referral, never both and never neither.
 2. A code is never offered while any of its conditions fails or hasn't been asked about.
@@ -14,12 +19,18 @@
 8. A call's report goes whole to standard output, or else is shown whole with the questions.
 9. An accepted codes file has a code, and no two codes, choices of one menu, or questions' names in
    the report, that are the same apart from spaces at their ends. The menu of complaints counts,
-   with "Something else".
+   with "Something else", and the names count with the report's own "Transaction date", "Amount",
+   "Merchant" and "Complaint".
 10. A resumed case gets a code only after that call's yes, and only the code that a new call with
     the same facts would get that day.
-11. A closed case never changes. No crash or second desk loses or damages a kept case, or gives its
-    number to another.
+11. A closed case never changes, until a purge removes it. No crash or second desk loses or damages
+    a kept case. Its number is never given to another, even after it's removed.
 12. The list leaves out no open, undamaged case that a code could still take, today or later.
+13. A purge removes only a case that was closed before its date, or an open one whose transaction
+    date plus the longest window of any of today's codes is before it. That date is never later
+    than today, so the list is the same after a purge as before.
+14. Once a case is reported as removed, nothing of the cardholder's call is left in the folder, and
+    no crash or second desk brings it back.
 
 ## Other rules
 - Fifteen full days count neither the promised day nor the day of the call. So a delivery promised
@@ -68,3 +79,10 @@
 - A case is damaged if it can't be read, or if its file was changed by anything but this program.
 - A folder that can't be made or written stops a call before its first question. A full disk
   doesn't, if the folder is there.
+- An old case that's in a call can't be removed, so a purge names it and exits with 4.
+- Purges of one folder take turns.
+- A purge refuses a folder that can't be written, even if no case in it is old.
+- A purge clears what killed saves have left in the folder, whichever call it was for. If it can't
+  clear an old case's, that case can't be removed.
+- If a purge's line can't be written, it names that case on standard error and goes on. Exit code 3
+  outranks 4.
