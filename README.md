@@ -123,7 +123,8 @@ These mistakes stop the program before the first question:
   number of cents.
 - No codes at all.
 - Two codes, two choices of one menu, or two questions' names in the report, that are the same apart
-  from spaces at their ends. The menu of complaints counts, with its added "Something else".
+  from spaces at their ends. The menu of complaints counts, with its added "Something else", and
+  the names count with the report's own "Transaction date", "Amount", "Merchant" and "Complaint".
   Different menus may share a wording.
 - A code that names a complaint, a question or a choice that the file lacks.
 - A condition that doesn't suit its question, or conditions of one code that no answer can meet

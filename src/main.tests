@@ -65,6 +65,14 @@ test "a codes file with no codes, or with look-alikes, stops the program" with s
       sample.replace("Card shared", "Card used"),
       `two questions are named "Card used" in the report`,
     ),
+    (
+      sample.replace("Card shared", "Amount"),
+      `a question is named "Amount", like the report's own line`,
+    ),
+    (
+      sample.replace("Card shared", " Merchant "),
+      `a question is named "Merchant", like the report's own line`,
+    ),
   )
 
   at_desk(() => {
@@ -79,6 +87,14 @@ test "different menus may each have a choice with the same wording" with scenari
       .replace("By phone or mail", "Other")
       .replace("It is on this card twice", "Other")
     expect run_with_codes(codes, never_came + statement + finish).stdout == straight(never_came)
+  })
+}
+
+test "a question's name may begin with one of the report's own" with scenarios {
+  at_desk(() => {
+    codes = samples.codes_text().replace("Card shared", "Amount agreed")
+    result = run_with_codes(codes, lamp + "5\nn\n2\n" + statement + finish)
+    expect result.exit_code == 0 and listed_facts(result.stdout).has("Amount agreed: no")
   })
 }
 

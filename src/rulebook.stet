@@ -49,6 +49,9 @@ pub Rulebook is Json
 
 pub data InvalidFile { message: Text }
 
+// What the report calls the facts that every call has.
+const fixed_names: List<Text> = ["Transaction date", "Amount", "Merchant", "Complaint"]
+
 spec fn suits(must: Requirement, kind: AnswerKind) -> Bool {
   match kind {
     :yes_no => must is :be_yes | :be_no
@@ -104,7 +107,10 @@ spec fn is_sound(book: Rulebook) -> Bool {
     and every code in book.codes { is_usable(code, book) }
     and all_read_differently(book.codes.map(code => code.code))
     and has_clear_menus(book)
-    and all_read_differently(book.questions.values().map(question => question.fact))
+    and all_read_differently(
+      ["Transaction date", "Amount", "Merchant", "Complaint"]
+        + book.questions.values().map(question => question.fact)
+    )
 }
 
 // Nobody can see the spaces at a label's ends. They include those with no width.
@@ -133,7 +139,12 @@ pub fn parse(source: Str) -> Rulebook {
     if question.answer is :menu(choices) { check_menu("\"{id}\"", choices.values()) }
   }
 
-  if first_repeat(book.questions.values().map(question => question.fact)) is some(name) {
+  names = fixed_names + book.questions.values().map(question => question.fact)
+  if first_repeat(names) is some(name) {
+    if fixed_names.has(name) {
+      fail InvalidFile { message: "a question is named \"{name}\", like the report's own line" }
+    }
+
     fail InvalidFile { message: "two questions are named \"{name}\" in the report" }
   }
 

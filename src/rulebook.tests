@@ -1,5 +1,6 @@
 import random
 import ./model { pick }
+import ./report
 import ./samples
 
 // Returns what's wrong with the sample file once `from` is replaced by `to`.
@@ -108,6 +109,15 @@ test "a label can be reworded as any other, unless they're in one list and would
   is_accepted = mistake_after("\"{label}\"", "\"{reworded}\"") == "nothing"
   expect is_accepted == (other == label or not list.has(other))
   expect mistake_after("\"{label}\"", "\"{reworded}.\"") == "nothing"
+}
+
+test "a question can't be named like any of the report's own facts" {
+  lines = report.fact_lines(samples.book(), samples.lamp("not_mine", []), model.date(0))
+  name = lines[each(0..lines.size)].cut(':').0
+  space = each(Space.all).json
+  expect mistake_after("Card shared", space + name + space)
+    == "a question is named \"{name}\", like the report's own line"
+  expect mistake_after("Card shared", each("{name} agreed", name.lower_ascii())) == "nothing"
 }
 
 test "a mistake in the JSON is reported with its place" {
