@@ -1,10 +1,10 @@
 // What's kept of a call, and its form on the disk.
 import crc
 import json { Json }
-import time { Date }
+import time { Date, epoch_day }
 import ./facts { Answer, Facts, Transaction }
 import ./report { Outcome }
-import ./rulebook { Rulebook }
+import ./rulebook { Code, Rulebook }
 
 type Kind =
   | yes_no
@@ -153,6 +153,21 @@ fn wording_of(book: Rulebook, id: Str, answer: Answer) -> Wording? {
   }
 
   Wording { ask: question.ask, kind }
+}
+
+// Whether the case was closed before the cutoff, or is open and lapsed before it. Every code's
+// window counts, since a call back could correct the complaint.
+pub fn Case.is_old(self, codes: [Code], cutoff: Date) -> Bool {
+  claim result == match @closing {
+    some(closing) => epoch_day(closing.date) < epoch_day(cutoff)
+    none => every code in codes {
+      epoch_day(@transaction.date) + code.window_days < epoch_day(cutoff)
+    }
+  }
+
+  if @closing is some(closing) { return closing.date.is_before(cutoff) }
+  age = time.days_between(@transaction.date, cutoff)
+  codes.all(code => code.window_days < age)
 }
 
 // A line of JSON, and then its checksum, since damage to a date or an amount could still be JSON.

@@ -78,3 +78,24 @@ test "a complaint is dropped if its id or wording has changed" {
   expect recalled.dropped_complaint == "It never came" and recalled.facts.complaint is none
   expect recalled.facts.answers.size == 2
 }
+
+test "a closed case is old from the day after it was closed, whatever the windows" {
+  case = referred(:several_fit, "wrong_charge", "")
+  expect not case.is_old(book().codes, date(each("0001-01-01", "2026-03-19", "2026-03-20")))
+  expect case.is_old(book().codes, date(each("2026-03-21", "9999-12-31")))
+}
+
+test "an open case is old from the day after the longest window, wherever that is in the file" {
+  case = referred(:cut_short, "wrong_charge", "")
+  var codes = book().codes
+  expect not case.is_old(codes, date("2026-06-01")) and case.is_old(codes, date("2026-06-02"))
+
+  codes[each(0..codes.size)].window_days = 121
+  expect not case.is_old(codes, date("2026-06-02")) and case.is_old(codes, date("2026-06-03"))
+}
+
+test "a transaction whose window runs off the calendar is never old" {
+  var case = referred(:cut_short, "wrong_charge", "")
+  case.transaction.date = date("9999-12-30")
+  expect not case.is_old(book().codes, date(each("0001-01-01", "9999-12-31")))
+}
