@@ -1,6 +1,11 @@
 // The folder of cases, which several desks may share. Case 1 is the file 1.case.
 import io
+import time { Date }
 import ./cases { Case }
+import ./rulebook { Code }
+
+// This is all that's left in a removed case's file. The file stays so that its number stays taken.
+const removed_mark = "removed\n"
 
 // Why a case can't be used.
 pub data Refused { message: Text }
@@ -11,7 +16,9 @@ pub type Held { folder: Path, pub readonly number: Int, pub readonly case: Case,
 
 fn file_of(folder: Path, number: Int) -> Path { "{folder}/{number}.case" }
 
-// The numbers of the folder's cases, in order. Any other file is left alone.
+fn lock_file_of(folder: Path, number: Int) -> Path { "{folder}/{number}.lock" }
+
+// The numbers that are taken, in order. Any other file is left alone.
 pub fn numbers(folder: Path) -> List<Int> { io.list_names(folder).filter_map(number_in).sorted() }
 
 fn number_in(name: Str) -> Int? {
@@ -19,13 +26,16 @@ fn number_in(name: Str) -> Int? {
   if number >= 1 and name == "{number}.case" { number } else { none }
 }
 
-// A save replaces the whole file at once, so this needs no lock.
-pub fn load(folder: Path, number: Int) -> Case {
+// Returns none if the case was removed. A save replaces the whole file at once, so this needs no
+// lock.
+pub fn load(folder: Path, number: Int) -> Case? {
   stored = io.read(file_of(folder, number)) catch e {
     fail Refused { message: "case {number} can't be read: {e}" }
   }
 
-  cases.decode(stored) else fail Refused { message: "case {number} is damaged" }
+  if stored == removed_mark.bytes { return none }
+  case = cases.decode(stored) else fail Refused { message: "case {number} is damaged" }
+  case
 }
 
 // Makes the folder if it's missing, and fails if no case could be kept there.
@@ -84,6 +94,12 @@ pub fn hold(folder: Path, number: Int) -> Held {
   if not numbers(folder).has(number) { fail Refused { message: "there's no case {number}" } }
   _ = load_open(folder, number)  // So that a case which is refused gets no lock file.
   check_writable(folder)
+  lock = lock_case(folder, number)
+  Held { folder, number, case: load_open(folder, number), lock }
+}
+
+// Nobody else can change the case until the result is dropped.
+fn lock_case(folder: Path, number: Int) -> io.File {
   _ = io.open_to_write(file_of(folder, number), create: false)  // Or it couldn't be replaced.
 
   lock = open_lock_file(folder, number)
@@ -91,27 +107,53 @@ pub fn hold(folder: Path, number: Int) -> Held {
     fail Refused { message: "case {number} is in another call right now" }
   }
 
-  Held { folder, number, case: load_open(folder, number), lock }
+  lock
 }
 
 // A save puts a new file in the case's place, so the lock is on an empty one beside it. That gets
 // the case's permissions, where `io.lock` would make one that only this user could open.
 fn open_lock_file(folder: Path, number: Int) -> io.File {
-  path: Path = "{folder}/{number}.lock"
+  path = lock_file_of(folder, number)
   io.create_new(path, replacing: file_of(folder, number)) catch io.Error { reason: :exists, .. } {
     io.open_to_write(path, create: false)
   }
 }
 
 fn load_open(folder: Path, number: Int) -> Case {
-  case = load(folder, number)
+  case = load(folder, number) else fail Refused { message: "case {number} was removed" }
   closing = case.closing else return case
   fail Refused {
     message: "case {number} is closed. It ended on {closing.date} with \"{closing.verdict}\"",
   }
 }
 
-// This is the only way to change a case, and it lets go of it afterward.
+// This is the only way for a call to change a case, and it lets go of it afterward.
 pub fn Held.replace(take self, case: Case) {
   as_cleanup(() => io.save(file_of(@folder, @number), case.encode()))
+}
+
+// A purge that's under way. Any other waits until this is dropped or its process ends.
+pub type Purge { folder: Path, pub readonly numbers: List<Int>, turn: io.Lock }
+
+// Fails if the folder is missing or can't be used.
+pub fn begin_purge(folder: Path) -> Purge {
+  check_writable(folder)
+  turn = io.lock("{folder}/")
+  Purge { folder, numbers: numbers(folder), turn }
+}
+
+// Returns whether it removed the case.
+pub fn Purge.remove_if_old(self, number: Int, codes: [Code], cutoff: Date) -> Bool {
+  if not has_old_case(@folder, number, codes, cutoff) { return false }
+  _lock = lock_case(@folder, number)
+  if not has_old_case(@folder, number, codes, cutoff) { return false }  // A call has changed it.
+  io.save(file_of(@folder, number), removed_mark)
+
+  // The case can't change again, so it needs no lock. If that empty file stays, it does no harm.
+  io.remove(lock_file_of(@folder, number), durable: false) catch _ {}
+  true
+}
+
+fn has_old_case(folder: Path, number: Int, codes: [Code], cutoff: Date) -> Bool {
+  load(folder, number) is some(case) and case.is_old(codes, cutoff)
 }

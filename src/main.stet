@@ -1,5 +1,5 @@
-// The command: reads the issuer's codes, and then holds one interview and prints its report, or
-// lists the cases that are waiting.
+// The command: reads the issuer's codes, and then holds one interview and prints its report,
+// lists the cases that are waiting, or removes the old ones.
 must only panic explicitly
 
 import cli
@@ -18,20 +18,24 @@ import ./waiting
 
 // Interviews a cardholder, and prints the dispute's reason code or a referral.
 data Options {
-  codes: cli.File,   // the issuer's file of reason codes
-  cases: cli.File?,  // keep each call as a case in this folder
-  resume: Int?,      // take up this open case
-  list: Bool,        // list the open cases that a code could still take
+  codes: cli.File,    // the issuer's file of reason codes
+  cases: cli.File?,   // keep each call as a case in this folder
+  resume: Int?,       // take up this open case
+  list: Bool,         // list the open cases that a code could still take
+  purge: time.Date?,  // remove the cases that were closed, or lapsed, before this date
 }
   where resume is none or cases is not none, "--resume needs --cases",
     not list or cases is not none, "--list needs --cases",
-    not list or resume is none, "--resume and --list exclude each other"
+    not list or resume is none, "--resume and --list exclude each other",
+    purge is none or cases is not none, "--purge needs --cases",
+    purge is none or (resume is none and not list), "--purge excludes --resume and --list"
 
 Options is cli.Cli {
-  codes as "CODES", cases as "--cases FOLDER", resume as "--resume N"
+  codes as "CODES", cases as "--cases FOLDER", resume as "--resume N", purge as "--purge DATE"
 }
 
-// A case is made under a name that's free, and is changed only by the call that holds it.
+// A case is made under a name that's free, and is changed only by the call that holds it, or by a
+// purge.
 claim never uses files except [
   files.read,
   user.any_editor,
@@ -39,6 +43,8 @@ claim never uses files except [
   case_folder.add,
   case_folder.hold,
   case_folder.Held.replace,
+  case_folder.begin_purge,
+  case_folder.Purge.remove_if_old,
 ]
 
 fn report_error(exit_code: u8, message: Str) -> u8 {
@@ -137,8 +143,9 @@ fn list_waiting(book: rulebook.Rulebook, folder: Path, today: time.Date) -> u8 {
   claim before waiting.text(entries, _) {
     last case_folder.numbers returned numbers
       and every number in numbers { case_folder.load(_, number) called }
-      and every case_folder.load(_, number) returned case {
-        if case.closing is none
+      and every case_folder.load(_, number) returned found {
+        if found is some(case)
+            and case.closing is none
             and waiting.entry(number, book.codes, case.recall(book), today) is some(entry) {
           entries.has(entry)
         }
@@ -148,11 +155,12 @@ fn list_waiting(book: rulebook.Rulebook, folder: Path, today: time.Date) -> u8 {
   numbers = case_folder.numbers(folder) catch e { return report_error(2, "{e}") }
   var entries = List<waiting.Entry>(), exit_code: u8 = 0
   for number in numbers {
-    case = case_folder.load(folder, number) catch e {
+    found = case_folder.load(folder, number) catch e {
       exit_code = report_error(4, e.message)
       continue
     }
 
+    case = found else continue
     if case.closing is not none { continue }
     entries.push(waiting.entry(number, book.codes, case.recall(book), today) else continue)
   }
@@ -162,6 +170,34 @@ fn list_waiting(book: rulebook.Rulebook, folder: Path, today: time.Date) -> u8 {
   }
 
   exit_code
+}
+
+fn purge_old(book: rulebook.Rulebook, folder: Path, cutoff: time.Date, today: time.Date) -> u8 {
+  if today.is_before(cutoff) {
+    return report_error(2, "the date to purge can't be later than today")
+  }
+
+  purge = case_folder.begin_purge(folder) catch e { return report_error(2, "{e}") }
+
+  var exit_code: u8 = 0, is_line_lost = false
+  for number in purge.numbers {
+    is_removed = purge.remove_if_old(number, book.codes, cutoff) catch e {
+      exit_code = match e {
+        case_folder.Refused(refused) => report_error(4, refused.message)
+        io.Error(error) => report_error(4, "case {number} can't be removed: {error}")
+      }
+
+      continue
+    }
+
+    if not is_removed { continue }
+    io.write_stdout("Removed case {number}\n") catch e {
+      _ = report_error(3, "case {number} was removed, but its line couldn't be written: {e}")
+      is_line_lost = true
+    }
+  }
+
+  if is_line_lost { 3 } else { exit_code }
 }
 
 // A signal only cancels the open question, so that the call still ends with a referral. A write
@@ -182,6 +218,10 @@ fn main() -> u8 {
   folder = given.path()
   if options.list {
     return list_waiting(book, folder, interview.today_in(local_zone))
+  }
+
+  if options.purge is some(cutoff) {
+    return purge_old(book, folder, cutoff, interview.today_in(local_zone))
   }
 
   if options.resume is some(number) {

@@ -1331,3 +1331,158 @@ test "a case is resumed with a terminal's menus, where Enter isn't a yes" with s
     expect desk.stdout().starts_with("Referral: the interviewer's decision: It came\n")
   })
 }
+
+fn purge(cutoff: Str) -> CommandResult { run_command("{with_cases} --purge {cutoff}") }
+
+fn removed(numbers: [Int]) -> CommandResult {
+  CommandResult { stdout: numbers.map(number => "Removed case {number}\n").join("") }
+}
+
+// Each file in the folder of cases, even a hidden one, and what it holds.
+fn whole_folder() -> Map<Text, Text?> {
+  names = scenarios.main_host().run_function(() => io.list_names("cases") catch e { panic("{e}") })
+  Map.of(names, name => (name, scenarios.read_file("cases/{name}")))
+}
+
+fn folder_has(words: Str) -> Bool {
+  whole_folder().any((_, contents) => contents is some(text) and text.contains(words))
+}
+
+const cafe_call = "2027-01-07\n12.00\nOak Cafe\n2\n1\ny\nBilled two times.\n" + finish
+const book_barn = "3 ready, file by 2027-05-30: 30.00 Book Barn"
+
+// Case 1 was closed on 7 January, and case 2 is the lamp call. Case 3 was cut short on 1 March.
+fn with_three_cases(today: Str, scene: fn()) {
+  in_january(() => {
+    expect verdict(keep(cafe_call)).starts_with("Code: P1") and keep(lamp_call).exit_code == 0
+    go_to("2027-03-01")
+    expect keep("2027-03-01\n30.00\nBook Barn\n2\n").exit_code == 1
+    go_to(today)
+    scene()
+  })
+}
+
+test "a case that was closed before the date is removed, and nothing of it is left" with scenarios {
+  with_three_cases("2027-03-01", () => {
+    expect listed() == [ready(2), book_barn]
+    expect purge("2027-01-07") == removed([])
+    for words in ["Oak Cafe", "Billed two times.", "12.00", "P1"] { expect folder_has(words) }
+
+    expect purge("2027-01-08") == CommandResult { stdout: "Removed case 1\n" }
+    expect purge("2027-01-08") == removed([])
+    for words in ["Oak Cafe", "Billed two times.", "12.00", "P1"] { expect not folder_has(words) }
+    expect whole_folder().keys() == ["1.case", "2.case", "3.case"]
+    expect resume(1) == refusal("case 1 was removed")
+    expect listed() == [ready(2), book_barn]
+  })
+}
+
+test "an open case is removed once it has lapsed" with scenarios {
+  (cutoff, numbers): (Str, List<Int>) = each(("2027-05-03", [1, 2]), ("2027-05-02", [1]))
+  with_three_cases("2027-05-03", () => {
+    expect purge(cutoff) == removed(numbers)
+    expect listed() == [book_barn]
+    expect verdict(resume(3, "y\n1\ny\nTwice.\n" + finish)) == "Code: P1 (Duplicate charge)"
+  })
+}
+
+test "the longest window counts, even of a code for another complaint" with scenarios {
+  with_three_cases("2027-05-03", () => {
+    (before, some(f2)) = samples.codes_text().cut_text(`"F2"`) else panic("F2 is the last code")
+    scenarios.write_file("codes", before + `"F2"` + f2.replace("120", "180"))
+    expect purge("2027-05-03") == removed([1])
+  })
+}
+
+test "a resumed case goes by the day of the call that closed it" with scenarios {
+  with_three_cases("2027-02-10", () => {
+    expect verdict(resume(2, "y\ny\n" + finish)).starts_with("Code: C1")
+    go_to("2027-03-01")
+    expect purge("2027-02-10") == removed([1])
+    expect purge("2027-02-11") == removed([2])
+  })
+}
+
+test "a purge names a damaged case, and leaves it and the desk's own files alone" with scenarios {
+  with_three_cases("2027-05-03", () => {
+    if each(true, false) { cut_in_half(1) } else { scenarios.write_file("cases/1.case", "") }
+    for name in ["notes", ".notes.tmp", "2.case.txt", "02.case"] {
+      scenarios.write_file("cases/{name}", "Ring back on Monday.")
+    }
+
+    var expected = whole_folder()
+    expected["2.case"] = "removed\n"
+    expect purge("2027-05-03")
+      == CommandResult { ..removed([2]), exit_code: 4, stderr: "intake: case 1 is damaged\n" }
+    expect whole_folder() == expected
+  })
+}
+
+test "a wrong date, option or folder stops a purge before anything is removed" with scenarios {
+  with_three_cases("2027-03-01", () => {
+    before = whole_folder()
+    for (arguments, why) in [
+      ("{with_cases} --purge 2027-03-02", "can't be later than today"),
+      ("{with_cases} --purge 2027-02-30", "--purge"),
+      ("{with_cases} --purge 2027-2-1", "--purge"),
+      ("{with_cases} --purge 2027-02-01 --list", "--purge excludes --resume and --list"),
+      ("{with_cases} --purge 2027-02-01 --resume 2", "--purge excludes --resume and --list"),
+      ("codes --purge 2027-02-01", "--purge needs --cases"),
+      ("codes --cases absent --purge 2027-02-01", `"absent": no such file or folder`),
+      ("codes --cases broken --purge 2027-02-01", `"broken": it isn't a folder`),
+      ("broken --cases cases --purge 2027-02-01", "the codes file"),
+    ] {
+      result = run_command(arguments)
+      expect result.exit_code == 2 and result.stdout == "" and result.stderr.contains(why)
+    }
+
+    expect run_command("codes --cases absent --list") == refusal(`"absent": no such file or folder`)
+    scenarios.main_host().run_function(() => file_details.chmod("cases", 0o555) catch _ {})
+    expect purge("2027-02-01") == refusal(`"cases": access is denied`)
+    expect whole_folder() == before
+  })
+}
+
+test "a removed case's number isn't given to another" with scenarios {
+  with_three_cases("2028-01-01", () => {
+    expect purge("2028-01-01") == removed([1, 2, 3])
+    expect case_of(keep(lamp_call).stdout) == "4"
+    expect resume(3) == refusal("case 3 was removed")
+  })
+}
+
+test "a case that can't be removed is named with the reason, and the rest go" with scenarios {
+  with_three_cases("2028-01-01", () => {
+    scenarios.main_host().run_function(() => file_details.chmod("cases/1.case", 0o444) catch _ {})
+    desk = start_command("{with_cases} --resume 2")
+    wait(1s)
+    before = (stored(1), stored(2))
+    expect purge("2027-01-07") == removed([])
+    stderr = """
+      intake: case 1 can't be removed: "cases/1.case": access is denied
+      intake: case 2 is in another call right now
+
+      """
+    expect purge("2028-01-01") == CommandResult { ..removed([3]), exit_code: 4, stderr }
+    expect (stored(1), stored(2)) == before
+
+    desk.close_input()
+    expect desk.wait_for_exit(1m) == 1
+    scenarios.main_host().run_function(() => file_details.chmod("cases/1.case", 0o644) catch _ {})
+    expect purge("2028-01-01") == removed([1, 2])
+  })
+}
+
+test "a purge whose lines can't be written names those cases, and goes on" with scenarios {
+  with_three_cases("2028-01-01", () => {
+    cut_in_half(3)
+    desk = start_command("{with_cases} --purge 2028-01-01")
+    desk.close_output()
+    expect desk.wait_for_exit(1m) == 3
+
+    lost = `was removed, but its line couldn't be written: "standard output": it's closed`
+    expect desk.stderr().lines()
+      == ["intake: case 1 {lost}", "intake: case 2 {lost}", "intake: case 3 is damaged"]
+    expect not folder_has("Oak Cafe") and not folder_has("Lamp Shop")
+  })
+}
