@@ -1,4 +1,6 @@
 // The folder of cases, which several desks may share. Case 1 is the file 1.case.
+import file_changes
+import file_trees
 import io
 import time { Date }
 import ./cases { Case }
@@ -19,7 +21,9 @@ fn file_of(folder: Path, number: Int) -> Path { "{folder}/{number}.case" }
 fn lock_file_of(folder: Path, number: Int) -> Path { "{folder}/{number}.lock" }
 
 // The numbers that are taken, in order. Any other file is left alone.
-pub fn numbers(folder: Path) -> List<Int> { io.list_names(folder).filter_map(number_in).sorted() }
+pub fn numbers(folder: Path) -> List<Int> { numbers_in(io.list_names(folder)) }
+
+fn numbers_in(names: [Text]) -> List<Int> { names.filter_map(number_in).sorted() }
 
 fn number_in(name: Str) -> Int? {
   number = try name.cut('.').0.to_int()
@@ -133,13 +137,28 @@ pub fn Held.replace(take self, case: Case) {
 }
 
 // A purge that's under way. Any other waits until this is dropped or its process ends.
-pub type Purge { folder: Path, pub readonly numbers: List<Int>, turn: io.Lock }
+pub type Purge {
+  folder: Path,
+  pub readonly numbers: List<Int>,
+  unfinished: List<Text>,  // The hidden files of saves that were under way, or couldn't be cleared.
+  turn: io.Lock,
+}
 
-// Fails if the folder is missing or can't be used.
+// Clears the hidden copies of cases that killed saves have left. Fails if the folder is missing or
+// can't be used.
 pub fn begin_purge(folder: Path) -> Purge {
   check_writable(folder)
   turn = io.lock("{folder}/")
-  Purge { folder, numbers: numbers(folder), turn }
+  _ = file_changes.remove_temps(folder)
+  io.sync(folder)  // This also makes good the last removal of a purge that was killed.
+
+  names = io.list_names(folder)
+  Purge {
+    folder,
+    numbers: numbers_in(names),
+    unfinished: names.filter(name => file_trees.is_unfinished(name)),
+    turn,
+  }
 }
 
 // Returns whether it removed the case.
@@ -147,11 +166,20 @@ pub fn Purge.remove_if_old(self, number: Int, codes: [Code], cutoff: Date) -> Bo
   if not has_old_case(@folder, number, codes, cutoff) { return false }
   _lock = lock_case(@folder, number)
   if not has_old_case(@folder, number, codes, cutoff) { return false }  // A call has changed it.
+  @check_no_copy_of(number)
   io.save(file_of(@folder, number), removed_mark)
 
   // The case can't change again, so it needs no lock. If that empty file stays, it does no harm.
   io.remove(lock_file_of(@folder, number), durable: false) catch _ {}
   true
+}
+
+fn Purge.check_no_copy_of(self, number: Int) {
+  for name in @unfinished {
+    if name.starts_with(".{number}.case.") and io.exists("{@folder}/{name}") {
+      fail Refused { message: "case {number} can't be removed: a copy of it is left in \"{name}\"" }
+    }
+  }
 }
 
 fn has_old_case(folder: Path, number: Int, codes: [Code], cutoff: Date) -> Bool {

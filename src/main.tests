@@ -801,16 +801,20 @@ test "a full disk loses the case, and not the report" with scenarios {
 
 fn refusal(why: Str) -> CommandResult { CommandResult { exit_code: 2, stderr: "intake: {why}\n" } }
 
+fn set_mode(path: Path, mode: Int) {
+  scenarios.main_host().run_function(() => file_details.chmod(path, mode) catch e { panic("{e}") })
+}
+
 test "a folder that can't be used stops the call before any question" with scenarios {
   in_january(() => {
     expect run_command("codes --cases broken", input: lamp_call)
       == refusal(`"broken": it isn't a folder`)
 
     _ = keep(lamp_call)
-    scenarios.main_host().run_function(() => file_details.chmod("cases/1.case", 0o444) catch _ {})
+    set_mode("cases/1.case", 0o444)
     expect resume(1) == refusal(`"cases/1.case": access is denied`)
 
-    scenarios.main_host().run_function(() => file_details.chmod("cases", 0o555) catch _ {})
+    set_mode("cases", 0o555)
     expect keep(lamp_call) == refusal(`"cases": access is denied`)
     expect resume(1) == refusal(`"cases": access is denied`)
     expect listed() == [waits(1)]
@@ -1437,7 +1441,7 @@ test "a wrong date, option or folder stops a purge before anything is removed" w
     }
 
     expect run_command("codes --cases absent --list") == refusal(`"absent": no such file or folder`)
-    scenarios.main_host().run_function(() => file_details.chmod("cases", 0o555) catch _ {})
+    set_mode("cases", 0o555)
     expect purge("2027-02-01") == refusal(`"cases": access is denied`)
     expect whole_folder() == before
   })
@@ -1453,7 +1457,7 @@ test "a removed case's number isn't given to another" with scenarios {
 
 test "a case that can't be removed is named with the reason, and the rest go" with scenarios {
   with_three_cases("2028-01-01", () => {
-    scenarios.main_host().run_function(() => file_details.chmod("cases/1.case", 0o444) catch _ {})
+    set_mode("cases/1.case", 0o444)
     desk = start_command("{with_cases} --resume 2")
     wait(1s)
     before = (stored(1), stored(2))
@@ -1468,7 +1472,7 @@ test "a case that can't be removed is named with the reason, and the rest go" wi
 
     desk.close_input()
     expect desk.wait_for_exit(1m) == 1
-    scenarios.main_host().run_function(() => file_details.chmod("cases/1.case", 0o644) catch _ {})
+    set_mode("cases/1.case", 0o644)
     expect purge("2028-01-01") == removed([1, 2])
   })
 }
@@ -1484,5 +1488,40 @@ test "a purge whose lines can't be written names those cases, and goes on" with 
     expect desk.stderr().lines()
       == ["intake: case 1 {lost}", "intake: case 2 {lost}", "intake: case 3 is damaged"]
     expect not folder_has("Oak Cafe") and not folder_has("Lamp Shop")
+  })
+}
+
+// A call that's killed as it saves leaves a hidden copy of its case.
+test "a removed case leaves no copy behind, whatever failed when it was saved" with scenarios {
+  is_resumed = each(false, true)
+  in_january(() => {
+    if is_resumed {
+      _ = keep(lamp_call)
+      _ = simulate(() => resume(1, "y\n" + finish))
+    } else {
+      expect keep("").exit_code == 1
+      _ = simulate(() => keep(lamp_call))
+    }
+
+    go_to("2100-01-01")
+    expect purge("2100-01-01") == removed(if stored(1) is none { [] } else { [1] })
+    scenarios.power_loss()
+    expect not folder_has("Lamp Shop")
+  })
+}
+
+test "a case isn't reported as removed while a copy of it can't be" with scenarios {
+  with_three_cases("2027-05-03", () => {
+    leftover = ".2.case.0123456789abcdef.saving~"
+    scenarios.write_file("cases/{leftover}", stored(2) else panic("that case was kept"))
+    set_mode("cases/{leftover}", 0)
+    expect purge("2027-05-03") == CommandResult {
+      ..removed([1]),
+      exit_code: 4,
+      stderr: "intake: case 2 can't be removed: a copy of it is left in \"{leftover}\"\n",
+    }
+
+    set_mode("cases/{leftover}", 0o644)
+    expect purge("2027-05-03") == removed([2]) and not folder_has("Lamp Shop")
   })
 }
