@@ -1525,3 +1525,85 @@ test "a case isn't reported as removed while a copy of it can't be" with scenari
     expect purge("2027-05-03") == removed([2]) and not folder_has("Lamp Shop")
   })
 }
+
+test "whatever fails in a purge, a case is whole or gone, and gone if it's reported so"
+    with scenarios {
+  with_three_cases("2027-05-03", () => {
+    before = whole_folder()
+    result = simulate(() => purge("2027-05-03"))
+    scenarios.power_loss()
+
+    go_to("2027-05-03")
+    for (number, merchant) in [(1, "Oak Cafe"), (2, "Lamp Shop")] {
+      is_gone = resume(number) == refusal("case {number} was removed")
+      expect if is_gone {
+        not folder_has(merchant)
+      } else {
+        stored(number) == before["{number}.case"]
+      }
+
+      if result.stdout.contains("Removed case {number}\n") { expect is_gone }
+    }
+
+    if result.exit_code == 0 { expect result.stdout == removed([1, 2]).stdout }
+    expect stored(3) == before["3.case"] and listed() == [book_barn]
+
+    // The next purge finishes the work, for good.
+    expect purge("2027-05-03").exit_code == 0
+    scenarios.power_loss()
+    expect not folder_has("Oak Cafe") and not folder_has("Lamp Shop")
+  })
+}
+
+test "a purge that's killed or fails is finished by the next" with scenarios {
+  with_three_cases("2027-03-01", () => {
+    scenarios.check_all_or_nothing(
+      "{with_cases} --purge 2027-03-01",
+      reads: ["{with_cases} --resume 1", "{with_cases} --list"],
+      except: [:clock_jump],  // After a jump back, the date would rightly be refused.
+    )
+  })
+}
+
+test "a lapsed case that a call back revives is either kept or removed first" with scenarios {
+  revival = "n\n2\n2027-01-05\ny\n"
+  with_three_cases("2027-05-03", () => {
+    results = simulate(only: [:process_crash], () => tasks.map_index(2, desk => {
+      if desk == 0 { purge("2027-05-03") } else { resume(2, revival) }
+    }))
+
+    if results[0].stdout.contains("Removed case 2") {
+      expect not folder_has("Lamp Shop") and resume(2) == refusal("case 2 was removed")
+    }
+
+    if case_of(results[1].stdout) == "2" {
+      expect listed() == [ready(2, file_by: "2027-05-05"), book_barn]
+    }
+  })
+}
+
+test "two purges at once remove each case once, and a new call keeps its own number"
+    with scenarios {
+  with_three_cases("2028-01-01", () => {
+    results = simulate(only: [], () => tasks.map_index(3, desk => {
+      if desk < 2 { purge("2028-01-01") } else { keep("2028-01-01\n5.00\nRug Shop\n1\n") }
+    }))
+
+    expect results[..2].sorted_by(result => result.stdout.size) == [removed([]), removed([1, 2, 3])]
+    expect case_of(results[2].stdout) == "4"
+    expect listed() == ["4 ready, file by 2028-04-30: 5.00 Rug Shop"]
+  })
+}
+
+test "a purge disturbs neither a list nor a save that's under way" with scenarios {
+  list = "{with_cases} --list"
+  (other, first_input) = each((list, ""), (with_cases, "2027-05-03\n5.00\nRug Shop\n1\n"))
+  with_three_cases("2027-05-03", () => {
+    scenarios.check_concurrent(
+      other,
+      "{with_cases} --purge 2027-05-03",
+      reads: [list],
+      first_input: first_input,
+    )
+  })
+}
