@@ -1311,7 +1311,8 @@ fn play_drawn_case(edit rng: random.Rng) -> List<Ending> {
   player.play_case(files, u64(rng.below(1 << 60)))
 }
 
-test "a drawn case is listed, resumed and judged as a plain model says" (seed: u64) with scenarios {
+test "a drawn case is listed, resumed, judged and purged as a plain model says" (seed: u64)
+    with scenarios {
   var rng = random.new(seed)
   at_desk(() => { _ = play_drawn_case(edit rng) })
 }

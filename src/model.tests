@@ -165,6 +165,12 @@ pub fn waiting(codes: [ModelCode], story: Story) -> Text? {
   none
 }
 
+// The latest date that a purge can be given and leave the case.
+pub fn last_day_kept(codes: [ModelCode], story: Story, closed_on: Int?) -> Int {
+  longest_window = codes.map(code => code.window).max() else panic("there's a code")
+  closed_on else (story.charged + longest_window)
+}
+
 pub fn ModelCode.is_refused_for(self, topic: Topic, story: Story) -> Bool {
   @covers(story) and @true_refusals(story).any(reason => reason.contains("\"{topic.name}\""))
 }

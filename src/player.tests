@@ -29,7 +29,7 @@ type Player {
 }
 
 // What a case has to hold: the facts that its last report listed, and the statement.
-data Kept { story: Story, opening: Map<Text, Text>, statement: Text, is_open: Bool }
+data Kept { story: Story, opening: Map<Text, Text>, statement: Text, closed_on: Int? }
 
 data HungUp {}
 
@@ -44,7 +44,7 @@ pub fn play(codes: [ModelCode], seed: u64) -> Played {
 }
 
 // Plays a call that's kept in a new folder, and calls back while its case is open, each time with
-// the next of these codes files. Returns how the resumed calls ended.
+// the next of these codes files. Then it purges the case. Returns how the resumed calls ended.
 pub fn play_case(files: [List<ModelCode>], seed: u64) -> List<Ending> {
   move_clock(date(0).start_of_day() + 12h - Clock.now())
   command = "drawn --cases cases-{seed}"
@@ -79,7 +79,7 @@ pub fn play_case(files: [List<ModelCode>], seed: u64) -> List<Ending> {
       is_resumed: true,
     }
 
-    if not kept.is_open {
+    if kept.closed_on is not none {
       expect player.desk.wait_for_exit(1m) == 2 and player.desk.stderr().contains("is closed")
       break
     }
@@ -90,11 +90,26 @@ pub fn play_case(files: [List<ModelCode>], seed: u64) -> List<Ending> {
     endings.push(ending)
   }
 
+  kept.check_purges(command, player.codes)
   endings
 }
 
+// Purges each day with that day's date, until the case is gone. It's listed right throughout.
+fn Kept.check_purges(edit self, command: Str, codes: [ModelCode]) {
+  loop {
+    @story.today += 1
+    today = date(@story.today)
+    move_clock(today.start_of_day() + 12h - Clock.now())
+    is_old = model.last_day_kept(codes, @story, @closed_on) < @story.today
+    expect run_command("{command} --purge {today}")
+      == scenarios.CommandResult { stdout: if is_old { "Removed case 1\n" } else { "" } }
+    expect run_command("{command} --list") == scenarios.CommandResult { stdout: @list(codes) }
+    if is_old { return }
+  }
+}
+
 fn Kept.list(self, codes: [ModelCode]) -> Text {
-  if not @is_open { return "" }
+  if @closed_on is not none { return "" }
   state = model.waiting(codes, @story) else return ""
   "1 {state}: {@story.amount}.00 {@opening.get("Merchant") else panic("it was given")}\n"
 }
@@ -107,7 +122,8 @@ fn Player.check_ending(self, ending: Ending) -> Kept? {
 
   is_covered = @codes.any(code => code.covers(story))
   is_open = ending == :cut_short or (ending == :no_code and is_covered)
-  Kept { story, opening: @opening, statement: @statement, is_open }
+  closed_on: Int? = if is_open { none } else { @story.today }
+  Kept { story, opening: @opening, statement: @statement, closed_on }
 }
 
 fn Player.next_prompt(edit self) -> Prompt {
