@@ -42,6 +42,8 @@ pub fn load(folder: Path, number: Int) -> Case? {
   case
 }
 
+pub proof fn no_case_passes_for_removed(case: Case) { claim case.encode() != removed_mark.bytes }
+
 // Makes the folder if it's missing, and fails if no case could be kept there.
 pub fn prepare(folder: Path) {
   claim never uses files except [files.read, io.make_folders, io.create_new, io.remove]
@@ -104,6 +106,9 @@ pub fn hold(folder: Path, number: Int) -> Held {
 
 // Nobody else can change the case until the result is dropped.
 fn lock_case(folder: Path, number: Int) -> io.File {
+  claim never uses files except [io.open_to_write, io.create_new, io.File.lock]
+  claim if succeeds { io.File.lock returned _ }
+
   _ = io.open_to_write(file_of(folder, number), create: false)  // Or it couldn't be replaced.
 
   lock = open_lock_file(folder, number)
@@ -147,6 +152,16 @@ pub type Purge {
 // Clears the hidden copies of cases that killed saves have left. Fails if the folder is missing or
 // can't be used.
 pub fn begin_purge(folder: Path) -> Purge {
+  claim never uses files except [
+    files.read,
+    check_writable,
+    io.lock,
+    file_changes.remove_temps,
+    io.sync,
+  ]
+
+  claim if succeeds { file_changes.remove_temps returned _ }
+
   check_writable(folder)
   turn = io.lock("{folder}/")
   _ = file_changes.remove_temps(folder)
@@ -163,6 +178,27 @@ pub fn begin_purge(folder: Path) -> Purge {
 
 // Returns whether it removed the case.
 pub fn Purge.remove_if_old(self, number: Int, codes: [Code], cutoff: Date) -> Bool {
+  claim never uses files except [files.read, lock_case, io.save, io.remove]
+  claim io.save.calls.size <= 1
+  claim (succeeds and result) == (io.save(file_of(@folder, number), removed_mark.bytes) returned _)
+  claim before io.remove(path, _) {
+    io.save returned _ and identical(path, lock_file_of(@folder, number))
+  }
+
+  // A case is removed only if it's old when it's read under its lock.
+  claim before io.save(path, _) {
+    identical(path, file_of(@folder, number))
+      and lock_case(_, number) returned _
+      and after lock_case returned _ {
+        last load(_, number) returned some(case) and case.is_old(codes, cutoff)
+      }
+  }
+
+  // An old case isn't passed over in silence.
+  claim if succeeds and not result {
+    last load(_, number) returned found and not (found is some(case) and case.is_old(codes, cutoff))
+  }
+
   if not has_old_case(@folder, number, codes, cutoff) { return false }
   _lock = lock_case(@folder, number)
   if not has_old_case(@folder, number, codes, cutoff) { return false }  // A call has changed it.

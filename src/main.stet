@@ -173,6 +173,20 @@ fn list_waiting(book: rulebook.Rulebook, folder: Path, today: time.Date) -> u8 {
 }
 
 fn purge_old(book: rulebook.Rulebook, folder: Path, cutoff: time.Date, today: time.Date) -> u8 {
+  claim if today.is_before(cutoff) { result == 2 and case_folder.begin_purge never called }
+  claim before case_folder.Purge.remove_if_old(_, _, codes, date) {
+    codes == book.codes and date == cutoff and not today.is_before(date)
+  }
+
+  claim after case_folder.begin_purge(_) returned begun {
+    every number in begun.numbers { case_folder.Purge.remove_if_old(_, number, _, _) called }
+  }
+
+  claim before io.write_stdout(line) {
+    last case_folder.Purge.remove_if_old(_, number, _, _) returned true
+      and line == "Removed case {number}\n".bytes
+  }
+
   if today.is_before(cutoff) {
     return report_error(2, "the date to purge can't be later than today")
   }

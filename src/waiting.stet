@@ -1,10 +1,10 @@
 // Who is waiting: the open cases that a code could still take, today or later.
 import printf
 import time { Date, epoch_day }
-import ./cases { Recalled }
+import ./cases { Case, Recalled }
 import ./eligibility { first_possible_day, is_possible }
 import ./facts { Facts }
-import ./rulebook { Code }
+import ./rulebook { Code, Rulebook }
 
 // The first day on which some code isn't ruled out, and the earliest deadline of such a code.
 data Chance { from: Date, file_by: Date }
@@ -74,6 +74,23 @@ pub fn entry(number: Int, codes: [Code], case: Recalled, today: Date) -> Entry? 
     chance: try first_chance(codes, case, today),
     amount: case.facts.transaction.amount,
     merchant: case.facts.transaction.merchant,
+  }
+}
+
+// A purge takes nobody off the list, or away from a code that they could still get, even if they
+// would call back with another complaint, amount or answers.
+pub proof fn no_code_could_take_an_old_case(
+  number: Int,
+  case: Case,
+  book: Rulebook,
+  cutoff: Date,
+  day: Date,
+  corrected: Facts,
+) {
+  require case.closing is none and case.is_old(book.codes, cutoff) and not day.is_before(cutoff)
+  claim if case.recall(book) returns recalled { entry(number, book.codes, recalled, day) is none }
+  claim if corrected.transaction.date == case.recall(book).facts.transaction.date {
+    every code in book.codes { not is_possible(code, corrected, day) }
   }
 }
 
