@@ -52,9 +52,10 @@ from a file, and a report of megabytes is stuck in a pipe, a signal ends the pro
 
 ## Cases
 
-    tmp/intake codes.json --cases cases              # a new call, which is kept
-    tmp/intake codes.json --cases cases --list       # who is waiting
-    tmp/intake codes.json --cases cases --resume 1   # the cardholder has called back
+    tmp/intake codes.json --cases cases                      # a new call, which is kept
+    tmp/intake codes.json --cases cases --list               # who is waiting
+    tmp/intake codes.json --cases cases --resume 1           # the cardholder has called back
+    tmp/intake codes.json --cases cases --purge 2027-01-01   # clear out old cases
 
 **Keeping.** With `--cases`, each call whose complaint was chosen is kept in that folder, with the
 facts that its report lists and the statement. A new call makes the folder if it's missing. The
@@ -85,13 +86,32 @@ on standard error, and the exit code is then 4. It's 3 if the list couldn't be w
 
 These stop the program before any question, with exit code 2: `--resume` or `--list` without
 `--cases`, the two together, a folder that can't be used, and resuming a case that's unknown,
-closed, damaged or in another call.
+closed, removed, damaged or in another call.
+
+**Clearing out.** `--purge DATE` asks nothing, and removes each case that was closed before that
+date, going by the interview date of the report that closed it. It also removes each open case that
+lapsed before it: its transaction date plus the longest window of any code in today's file is before
+that date. It prints a line such as `Removed case 1` for each, in order of number.
+
+A case that's damaged, or can't be removed, stays and is named on standard error with the reason,
+and the exit code is 4. An old case can't be removed while it's in a call, or on a disk that's quite
+full. If a line can't be written, its case is named on standard error, the purge goes on, and the
+exit code is 3. These stop it before anything is removed, with exit code 2: `--purge` without
+`--cases`, or with `--resume` or `--list`, a date that's malformed or later than today, and a folder
+that's missing or can't be used.
+
+A purge also clears the hidden copies that killed saves have left in the folder. It has limits:
+- It doesn't reach saved reports, backups, an edit that was left in a desk's temporary folder, or
+  the disk's freed blocks.
+- If it's killed, or the disk fails at the very end of a removal, one case may be gone without its
+  line. Run it again to finish the rest.
 
 **The folder.** Several desks may share it, if its disk has file locks. Desks that run as different
 users have to be able to write each other's files, as with a common group and `umask 002`. Case 1 is
 the file `1.case`, which has a checksum, so an edit by hand damages it. An empty `1.lock` appears
-once it has been resumed. A new case gets the number after the highest, so if you remove old cases,
-leave that one.
+once it has been resumed. A removed case's file stays, with just the word "removed" in it, so that
+its number is never used again. A new case gets the number after the highest file, so if you delete
+files by hand, leave that one.
 
 ## The codes file
 
@@ -179,6 +199,15 @@ These are proved of cases:
   and that a code could take today or later, with the first such day and that day's earliest
   deadline.
 
+These are proved of a purge:
+- It removes a case only if that was closed, or had lapsed, before the date when it was read, and
+  it's read after its lock is taken. A date that's later than today removes nothing.
+- On that date or any later one, an open case that it removes has no entry in the list, and no code
+  in today's file could take it, whatever is corrected other than its transaction date.
+- It tries each case that it finds, and passes over an old one only with a failure.
+- It prints a case's line only after that case's file has been replaced by the word "removed". No
+  kept case is stored as that word.
+
 Once its JSON has been read, a codes file is proved to be accepted exactly when it has none of the
 last four kinds of mistake above. No accepted `min_amount` is negative. Taking the spaces off the
 ends of a code, a choice or a name, before they're compared, is only tested.
@@ -199,6 +228,9 @@ The proofs stop at the words, the clock and the disk. These are only tested:
   one, or gives a number twice. That a call's case is saved, under the number in its report, and
   which referrals close it.
 - Finding the folder's cases, and telling that one is damaged.
+- That nothing of a removed case is left in the folder, even after a crash or beside other desks.
+  That a purge leaves the desk's own files alone, prints every line in order, and names each case
+  that it couldn't remove.
 - The list's wording and order, and that it has no line for any other case.
 - What a resumed call shows before the yes, and that a yes isn't taken for a transaction that's
   dated after today.
@@ -206,9 +238,9 @@ The proofs stop at the words, the clock and the disk. These are only tested:
 
 Besides fixed calls, the tests play whole random calls on random codes files, with corrections,
 midnights and dropped lines (src/player.tests). A separate plain model judges each question and each
-line of the report (src/model.tests). They also keep, list and resume such calls on later days, as
-the codes change. The sample's codes, with their fifteen days, are compared with a model of their
-own.
+line of the report (src/model.tests). They also keep, list, resume and purge such calls on later
+days, as the codes change. The sample's codes, with their fifteen days, are compared with a model of
+their own.
 
 A few things are checked as it runs, and would stop it with a panic and no report: that an id which
 it looks up is in the codes file, that a code which is still open has a question left, that only an
