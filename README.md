@@ -94,9 +94,9 @@ lapsed before it: its transaction date plus the longest window of any code in to
 that date. It prints a line such as `Removed case 1` for each, in order of number.
 
 A case that's damaged, or can't be removed, stays and is named on standard error with the reason,
-and the exit code is 4. An old case can't be removed while it's in a call, or on a disk that's quite
-full. If a line can't be written, its case is named on standard error, the purge goes on, and the
-exit code is 3. These stop it before anything is removed, with exit code 2: `--purge` without
+and the exit code is 4. An old case can't be removed while it's in a call, or on a disk with no room
+left at all. If a line can't be written, its case is named on standard error, the purge goes on, and
+the exit code is 3. These stop it before anything is removed, with exit code 2: `--purge` without
 `--cases`, or with `--resume` or `--list`, a date that's malformed or later than today, and a folder
 that's missing or can't be used.
 
