@@ -160,7 +160,7 @@ These are proved for any codes, any answers and any date of the call:
   conditions has been answered and holds. That includes the full days of a wait.
 - Its filing deadline is the transaction date plus its window in calendar days, and hasn't passed.
 - A code is offered exactly when it qualifies and every other one is ruled out. "No code" is the
-  verdict exactly when all are ruled out, and "more than one" exactly when two qualify.
+  verdict exactly when all are ruled out, and "more than one" exactly when two or more qualify.
 - The reason chosen for a refusal is true: another complaint, a passed deadline, too small an
   amount, or one of the code's own conditions. The day worked out for the end of a wait is the first
   on which it's over, and there is such a day unless it's after the year 9999.
@@ -175,7 +175,7 @@ These are proved of a whole call, new or resumed, with any corrections and howev
 - Unless it's cut short, no answer is left out that would change whether a code qualifies or is
   ruled out, or would rule it out on a later day.
 - Except to correct it, a follow-up is asked only if the interview has no answer to it, and a code
-  that no answer so far rules out depends on it. No answer is forgotten.
+  that's still possible depends on it. No answer is forgotten during the call.
 - A follow-up date that calls for the query is taken only after a yes to it, and no other date is
   queried. That's judged on the last date read from the clock.
 - Unless it's cut short, it has a statement that isn't blank, whatever the editor saves.
@@ -189,32 +189,34 @@ These are proved of cases:
 - If one call gets a code, another with the same day and codes, whose facts agree with it, can't get
   a different one or be told that there's none.
 - A kept complaint or answer is dropped exactly when the codes file has changed as described above.
-  With the same file, a case gives back its report's facts and its statement. Its stored form reads
-  back as it was written.
-- The case that's made of a call with a code is closed. A resumed case is replaced only by that
-  call's own ending, and not if it's cut short before the yes.
-- A case is replaced only if it was open when it was read, and it's read after its lock is taken.
-  A new one is saved only under a name that's free.
-- The list changes no file. It has an entry for each case that it finds and can read, that's open
-  and that a code could take today or later, with the first such day and that day's earliest
-  deadline.
+  With the same file, a case gives back its report's facts and its statement.
+- If a call ends with a code, what it saves is a closed case.
+- A call can resume only a case that's open when the call takes it up. It saves only its own ending,
+  and saves nothing if it's cut short before the yes.
+- A new case is saved only under a name that's free.
+- The list changes no file. Of the cases that it reads, it picks every open one that a code could
+  take today or later, with the first such day and that day's earliest deadline.
 
 These are proved of a purge:
-- It removes a case only if that was closed, or had lapsed, before the date when it was read, and
-  it's read after its lock is taken. A date that's later than today removes nothing.
-- On that date or any later one, an open case that it removes has no entry in the list, and no code
-  in today's file could take it, whatever is corrected other than its transaction date.
-- It tries each case that it finds, and passes over an old one only with a failure.
-- It prints a case's line only after that case's file has been replaced by the word "removed". No
-  kept case is stored as that word.
+- It removes a case only if the case's file says that it was closed, or had lapsed, before the date
+  that was given. A date that's later than today removes nothing.
+- From that date on, an open case that it removes wouldn't have been listed. No code in today's file
+  could have taken it, unless its transaction date was corrected.
+- It looks at each case that it finds, and either removes an old one or fails on that case.
+- It prints "Removed case 1" only after that case's file has been replaced by the word "removed".
+
+The proofs of cases and purges each follow one desk. They show that it takes a lock and then reads
+the case, before it changes it. That the lock keeps other desks out is only tested. Nothing checks
+that the case's file is still the same one when the call ends, so don't move the folder or delete
+its files during a call. REVIEWS.md has the known bugs.
 
 Once its JSON has been read, a codes file is proved to be accepted exactly when it has none of the
 last four kinds of mistake above. No accepted `min_amount` is negative. Taking the spaces off the
 ends of a code, a choice or a name, before they're compared, is only tested.
 
 The proofs stop at the words, the clock and the disk. These are only tested:
-- Reading the file's JSON, turning what's typed into answers, and which fact a choice in the menu of
-  corrections asks for again.
+- Reading the options and the file's JSON, turning what's typed into answers, and which fact a
+  choice in the menu of corrections asks for again.
 - Turning the clock's time into today's date.
 - The query's wording, that the clock is read for it after the date is typed, and that a no asks for
   just the date again.
@@ -225,13 +227,15 @@ The proofs stop at the words, the clock and the disk. These are only tested:
 - That the statement is the one that was last typed or saved.
 - The exit code, and the message about a report that couldn't be written.
 - That no crash, power cut, failing disk or second desk loses or damages a case, changes a closed
-  one, or gives a number twice. That a call's case is saved, under the number in its report, and
-  which referrals close it.
+  one, or gives a number twice.
+- That a call's case is saved, under the number in its report, and which referrals close it.
+- That the closing date in a case's file, which a purge goes by, is its report's interview date.
 - Finding the folder's cases, and telling that one is damaged.
 - That nothing of a removed case is left in the folder, even after a crash or beside other desks.
-  That a purge leaves the desk's own files alone, prints every line in order, and names each case
-  that it couldn't remove.
-- The list's wording and order, and that it has no line for any other case.
+- That a purge fails on a case only with good reason, and then names it. That it prints every line
+  in order, and leaves the desk's own files alone.
+- That the list prints a line for each case that it picked and for no other, and its wording and
+  order.
 - What a resumed call shows before the yes, and that a yes isn't taken for a transaction that's
   dated after today.
 - The terminal's menus, signals and the editor, and that the editor prints nothing into the report.
