@@ -79,3 +79,74 @@ Each of these was seen. They follow from the ticket, README.md or NOTES.md, but 
 - **Enter ends the statement.** A paste that the terminal didn't mark kept only its first line, with
   no warning.
 - **A signal loses a 3 MB report that's stuck in a pipe,** if the answers came from a file.
+
+## 2027-01-07, a second review, of commit 5ecd314
+
+The code hasn't changed since the review above, and its bugs weren't tried again. Tried on the built
+program, with the sample codes unless it says otherwise:
+- Slow and failing disks, and disks without locks or atomic renames, by faults injected with strace.
+  Signals during a save, and a desk that's stopped partway through one.
+- 7,000 new and resumed calls on random codes files, with corrections, dropped lines, changed files
+  and changed days. Their verdicts, deadlines, closings and list lines matched a separate model.
+- Real midnights during a call, a codes file changed during one, and odd JSON in that file.
+- At a terminal: choosing by typing, typing ahead, Ctrl-Z, `| tee` and `2> log`. Editors that
+  return at once, or remove or relink the draft. Closed standard streams, and right-to-left text.
+- A purge beside 37 files and folders with names like the program's own. It removed only the two
+  that had the exact form of the library's temporary files.
+- 2,000 questions, a menu of 10,000 and a folder of 200,000 case files, each in under two seconds.
+
+Not tried: desks that run as different users, a real network disk, or a real power cut.
+
+No call got a wrong code or deadline. Both bugs need a save that's held up. "The Oak Cafe call" is
+`2027-01-07|12.00|Oak Cafe|2|1|y|Billed two times.|1`, or the same answers at a terminal.
+
+### Bugs, worst first
+
+6. **Ctrl-C or a hang-up during a slow save loses the report, and sometimes the whole call.**
+   - Input: make each sync take 4 s, as a struggling shared disk might. At a terminal, with `cases`
+     already made, run `strace -DD -f -o /dev/null -e inject=fsync:delay_enter=4s tmp/main
+     codes.json --cases cases > report.txt`. Take the Oak Cafe call, choose "Finish with code P1",
+     and when nothing happens, press Ctrl-C once.
+   - Right: the report is in report.txt, or else on the screen (rule 8). README.md says that Ctrl-C
+     ends a call with a report, and that a case which can't be kept still has its report printed.
+     Its one exception is a report of megabytes in a pipe, and here standard output works.
+   - Seen: after 12 s, "stopped: the grace period after a signal ran out". report.txt is empty, and
+     the screen has no report. Case 1 is closed with P1, so it isn't listed and can't be resumed.
+   - Likewise, with 6 s syncs, closing the terminal at "What next?" left an empty report.txt and no
+     case. So did two Ctrl-Cs after "Finish", with 1 s syncs. With 3 s or 6 s syncs and one Ctrl-C,
+     report.txt was empty, but the report was shown. With 2 s syncs, one Ctrl-C did no harm.
+7. **One desk that's stuck in a save holds up every other desk's new call, with no limit.**
+   - Input: take the Oak Cafe call, and send it SIGSTOP as soon as `.1.case.….saving~` appears in
+     the folder. No fault is injected. At other desks, finish new calls with the same folder.
+   - Right: they print their reports within seconds, under another number or as "not kept".
+     README.md says that desks may share a folder, and these calls have nothing to do with the first.
+   - Seen: two desks were still waiting after two minutes, with no report, and one that was left
+     alone went on only when the first did. The message tells the interviewer to "end the run that
+     has it", and to remove a file "on WASI". Giving up leads to bug 6, even on a fast disk: after
+     two Ctrl-Cs, or closing the terminal, there was no report and no case. The moment in which a
+     desk has to stall is short, unless the disk is slow.
+
+### For the owner to decide
+
+Each of these was seen, and isn't in the list above.
+- **A call uses the codes file as it was when the program started.** A desk was left at its first
+  question while P1's window was cut to 30 days. It then gave P1 to a charge of 2026-11-20, with a
+  deadline of 2027-02-18, while a fresh call refused it. A desk could wait there overnight.
+- **A correction is lost if the line drops before the yes, though the report shows it.** Keep
+  `2026-01-02|49.90|Lamp Shop|1|It never came.|1`, with the year mistyped, and resume it with
+  `n|2|2027-01-02`. The report has "Case: 1", the new date, and C1 "isn't ruled out, until
+  2027-05-02". But the case has the old date, so it isn't listed, and `--purge 2027-01-01` removes it.
+- **A cardholder who's asked to find a date isn't on the list.** After
+  `2026-12-01|49.90|Lamp Shop|1|y|?|It never came.|1`, the report says that the date "must be known,
+  by the deadline of 2027-03-31", and a call back with it gets C1. Only that report has the number.
+- **"Refer for another reason" closes a waiting case for good, with no warning.** Its report still
+  says "Try again from 2027-01-22", but the case is off the list and can't be resumed. At a terminal,
+  typing "refer" picks that choice ahead of "Finish with this referral", which keeps the case open.
+- **An editor that returns at once loses the polish, with no warning.** A stand-in for one that opens
+  its own window saved a second later. The report had the old statement, and the edit stayed in the
+  temporary folder, unnamed.
+- **A wrong statement can't be corrected before the yes.** It's shown above "Is all of this still
+  true?", but the menu that no opens has only the facts. The interviewer has to say yes first.
+- **Some statements are changed with no warning.** Direction marks, as in pasted Hebrew or Arabic,
+  and U+2028 line breaks are printed as U+FFFD. A Latin-1 terminal's £ and é are dropped. With
+  `TERM=dumb`, the terminal cut a line of 5,000 characters to 4,095.
