@@ -1608,3 +1608,28 @@ test "a purge disturbs neither a list nor a save that's under way" with scenario
     )
   })
 }
+
+test "a desk that's stopped as its hidden copy appears doesn't hold up a new call" with scenarios {
+  in_january(() => {
+    stuck = start_command(with_cases)
+    wait(1s)
+    scenarios.set_disk_fault(:slow(2s))
+    stuck.type_text(cafe_call)
+    wait(1s)
+    stuck.signal(:stop)
+    scenarios.set_disk_fault(:ok)
+    expect whole_folder().any((name, _) => name.starts_with(".1.case."))
+
+    other = start_command(with_cases)
+    other.type_text(cafe_call)
+    expect other.wait_for_exit(5s) == 0
+    expect other.stderr() == interview_with(cafe_call).stderr
+
+    stuck.signal(:cont)
+    expect stuck.wait_for_exit(1m) == 0
+    for (number, desk) in [(1, stuck), (2, other)] {
+      expect desk.stdout() == report_with(cafe_call, "Case: {number}")
+      expect resume(number).stderr.ends_with("with \"Code: P1 (Duplicate charge)\"\n")
+    }
+  })
+}
