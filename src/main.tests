@@ -5,6 +5,7 @@ import server/scenarios {
 }
 import file_details
 import random
+import sim
 import tasks
 import unix
 import ./model
@@ -1631,5 +1632,78 @@ test "a desk that's stopped as its hidden copy appears doesn't hold up a new cal
       expect desk.stdout() == report_with(cafe_call, "Case: {number}")
       expect resume(number).stderr.ends_with("with \"Code: P1 (Duplicate charge)\"\n")
     }
+  })
+}
+
+const open_call = "2027-05-03\n5.00\nRug Shop\n1\n"
+const its_call_back = "y\nn\ny\n" + statement + finish
+
+// Runs a command that has to end within five seconds, and to say nothing of any trouble.
+fn promptly(options: Str, input: Str = "") -> Text {
+  desk = start_command("{with_cases} {options}")
+  desk.type_text(input)
+  desk.close_input()
+  expect desk.wait_for_exit(5s) is some(0 | 1) and not desk.stderr().contains("intake:")
+  desk.stdout()
+}
+
+fn number_in(report: Str) -> Int { case_of(report)?.to_int() else panic("the case was kept") }
+
+// No command makes this many file operations.
+const last_operation = 60
+
+table StuckWork | options: Str         | input: Str {
+  new_call      | ""                   | cafe_call.replace("01-07", "05-03")
+  call_back     | "--resume 3"         | "y\n1\ny\nTwice.\n" + finish
+  purge         | "--purge 2027-01-08" | ""
+}
+
+// One desk is stuck before a file operation, and then again in its next sync, by which time what it
+// saw of the folder is out of date.
+test "wherever a desk is stuck, the others keep, close and remove other cases" with scenarios {
+  work = each(StuckWork.all)
+  operation = each(1..=last_operation)
+  with_three_cases("2027-05-03", () => {
+    stuck = start_command("{with_cases} {work.options}")
+    (_, kept) = sim.pause_at_file_operation(
+      operation,
+      1m,
+      () => {
+        stuck.type_text(work.input)
+        wait(1s)
+      },
+      _ => {
+        number = number_in(promptly("", open_call))
+        scenarios.set_disk_fault(:slow(1m), optional: true)
+        number
+      },
+    )
+
+    if operation == last_operation { expect kept is none }  // So no operation is left out.
+    first = kept else return
+    wait(1s)
+    stuck.signal(:stop)
+    scenarios.set_disk_fault(:ok)
+
+    second = number_in(promptly("", open_call))
+    for number in [first, second] {
+      expect number_in(promptly("--resume {number}", its_call_back)) == number
+    }
+
+    // Purges take turns.
+    if work is not :purge {
+      expect promptly("--purge 2027-05-03") == removed([1, 2]).stdout
+    }
+
+    stuck.signal(:cont)
+    expect stuck.wait_for_exit(10m) == 0
+    if work is :purge {
+      expect stuck.stdout() == removed([1]).stdout
+    } else {
+      number = number_in(stuck.stdout())
+      expect resume(number).stderr.ends_with("with \"Code: P1 (Duplicate charge)\"\n")
+    }
+
+    for number in [first, second] { expect resume(number).stderr.contains("Code: C1") }
   })
 }
