@@ -31,6 +31,8 @@
     than today, so the list is the same after a purge as before.
 14. Once a case is reported as removed, nothing of the cardholder's call is left in the folder, and
     no crash or second desk brings it back.
+15. A desk that's busy or stuck doesn't keep another from saving or removing a different case, except
+    that purges of one folder take turns.
 
 ## Other rules
 - Fifteen full days count neither the promised day nor the day of the call. So a delivery promised
@@ -80,7 +82,6 @@
 - A folder that can't be made or written stops a call before its first question. A full disk
   doesn't, if the folder is there.
 - An old case that's in a call can't be removed, so a purge names it and exits with 4.
-- Purges of one folder take turns.
 - A purge refuses a folder that can't be written, even if no case in it is old.
 - A purge clears what killed saves have left in the folder, whichever call it was for. If it can't
   clear an old case's, that case can't be removed.

@@ -111,7 +111,8 @@ users have to be able to write each other's files, as with a common group and `u
 the file `1.case`, which has a checksum, so an edit by hand damages it. An empty `1.lock` appears
 once it has been resumed. A removed case's file stays, with just the word "removed" in it, so that
 its number is never used again. A new case gets the number after the highest file, so if you delete
-files by hand, leave that one.
+files by hand, leave that one. It doesn't wait for a desk that's saving under that number, but takes
+the next, so a number may be skipped.
 
 ## The codes file
 

@@ -64,21 +64,40 @@ fn check_writable(folder: Path) {
   io.remove(probe, durable: false)
 }
 
-// Keeps a new case, and returns its number. A save never takes a name that's in use, so if another
-// desk gets to a number first, this tries the next.
+// Keeps a new case, and returns its number. It waits for nobody: if another desk has a number, or
+// is saving a case under it, this tries the next.
 pub fn add(folder: Path, case: Case) -> Int {
   claim if succeeds { last io.save_new(_, case.encode()) returned _ }
-  claim never uses files except [files.read, io.save_new]
+  claim before io.save_new(_, _, wait) { wait == 0s and last io.exists returned false }
+  claim never uses files except [files.read, with_reserved, io.save_new]
 
   var number = numbers(folder).last() else 0
   loop {
     number = number.checked_add(1) else fail io.error(folder, :too_large)
-    io.save_new(file_of(folder, number), case.encode()) catch io.Error { reason: :exists, .. } {
-      continue
+    path = file_of(folder, number)
+    with_reserved(folder, number, () => {
+      if io.exists(path) { fail io.error(path, :exists) }
+      io.save_new(path, case.encode(), wait: 0s)
+    }) catch e {
+      if e.reason is :exists | :busy { continue }
+      fail io.error(path, e.reason)
     }
 
     return number
   }
+}
+
+// Runs `f` while no other new call can try this number, or else fails with `busy`.
+//
+// Even a save that will fail with `exists` keeps others from saving that file, so new calls mustn't
+// race for a case's own name. They race for an empty draft of "1.new" instead, which is never
+// committed. If a desk is killed, the next call or a purge clears its draft.
+fn with_reserved(folder: Path, number: Int, f: fn() fails io.Error) {
+  claim never uses file_changes.PendingFile.commit
+
+  options = file_changes.SaveOptions { mode: 0o666, overwrite: :nothing }
+  place = io.Folder.open_to_edit(folder)
+  file_changes.with_uncommitted_file_in(place, "{number}.new", options, _ => f())
 }
 
 // Takes up an open case for one call.
