@@ -1707,3 +1707,54 @@ test "wherever a desk is stuck, the others keep, close and remove other cases" w
     for number in [first, second] { expect resume(number).stderr.contains("Code: C1") }
   })
 }
+
+fn rename(from: Path, to: Path) {
+  scenarios.main_host().run_function(() => io.rename(from, to) catch e { panic("{e}") })
+}
+
+// Keeps a call whose input ends after its complaint, and leaves its call back at the first
+// question.
+fn start_call_back() -> HostProcess {
+  expect case_of(keep(january_lamp + "1\n").stdout) == "1"
+  desk = start_command("{with_cases} --resume 1")
+  expect becomes_true(1s, () => desk.stderr().ends_with(still_true))
+  desk
+}
+
+test "a call back whose folder was archived replaces no case, and makes no folder" with scenarios {
+  has_new_folder = each(true, false)
+  in_january(() => {
+    desk = start_call_back()
+    as_it_was = stored(1)
+    rename("cases", "archive")
+    if has_new_folder { expect case_of(keep(cafe_call).stdout) == "1" }
+    cafe = stored(1)
+
+    desk.type_text(its_call_back)
+    expect desk.wait_for_exit(1m) == 4
+    expect desk.stdout().starts_with("""
+      Code: C1 (Goods or services not received)
+      Filing deadline: 2027-05-02
+      Interview date: 2027-01-07
+      Case: not kept
+      """)
+    expect stored(1) == cafe and scenarios.read_file("archive/1.case") == as_it_was
+    expect run_command("{with_cases} --list").exit_code == if has_new_folder { 0 } else { 2 }
+  })
+}
+
+test "a call back doesn't reopen a case that was closed behind its back" with scenarios {
+  in_january(() => {
+    desk = start_call_back()
+    scenarios.write_file("copy/1.case", stored(1) else panic("that case was kept"))
+    expect run_command("codes --cases copy --resume 1", input: its_call_back).exit_code == 0
+    closed = scenarios.read_file("copy/1.case") else panic("that case was kept")
+    scenarios.write_file("cases/1.case", closed)
+
+    desk.type_text("y\n")
+    desk.close_input()
+    expect desk.wait_for_exit(1m) == 4
+    expect desk.stdout() == report_with(january_lamp + "1\n", "Case: not kept")
+    expect stored(1) == closed and listed() == []
+  })
+}
