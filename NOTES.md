@@ -1,9 +1,7 @@
 # Notes
 
-## Open question
-- Should a purge also clear an edit of the statement that was left in a desk's temporary folder
-  (see below)? It doesn't. That file isn't tied to a case, and may be on another machine, so rule 14
-  covers only the folder of cases.
+## Open questions
+None.
 
 ## Rules that must always hold
 1. An interview ends with exactly one code or an explicit referral, never both and never neither.
@@ -33,6 +31,8 @@
     no crash or second desk brings it back.
 15. A desk that's busy or stuck doesn't keep another from saving or removing a different case, except
     that purges of one folder take turns.
+16. A call never replaces a case that's closed, removed or someone else's. A call or a purge changes
+    a case only if it's still as it was found, in the same folder.
 
 ## Other rules
 - Fifteen full days count neither the promised day nor the day of the call. So a delivery promised
@@ -72,7 +72,12 @@
 - A kept answer's wording is its question's `ask`, and for a `date_if`, the yes-or-no question too.
   It has to match exactly. A new name in the report, or a change to a menu's other choices, drops
   nothing. "Something else" is never dropped.
-- A resumed call that's cut short before the yes still has its case's number in the report.
+- A resumed call that's cut short before the yes still has its case's number in the report, unless
+  the case is no longer as it was found. Then it's "not kept" too.
+- A case that was put back with the same contents, in the same folder, is as it was found. One in
+  another folder of the same name never is.
+- If two desks save one case, as they can once its lock file is deleted, the second waits up to five
+  seconds for the first, and is then "not kept".
 - Until the yes, the menu of corrections has every fact that's shown, even one that no code depends
   on today.
 - A case with no statement that's referred before the yes is asked for one, after the reason.

@@ -74,6 +74,9 @@ correct a fact or refer the call. After yes, only what's missing is asked for, a
 queried again. The ending replaces the case. A call that's killed, or is cut short before the yes,
 leaves it as it was.
 
+If the case has changed during the call, or the folder was moved, the call changes nothing. It says
+so, prints its report with "Case: not kept" and exits with 4.
+
 **Who is waiting.** `--list` prints the open cases that a code could still take, today or later:
 
     2 ready, file by 2027-04-02: 49.90 Lamp Shop
@@ -194,6 +197,7 @@ These are proved of cases:
 - If a call ends with a code, what it saves is a closed case.
 - A call can resume only a case that's open when the call takes it up. It saves only its own ending,
   and saves nothing if it's cut short before the yes.
+- A call or a purge replaces a case only after reading its file again, and finding the same case.
 - A new case is saved only under a name that's free.
 - The list changes no file. Of the cases that it reads, it picks every open one that a code could
   take today or later, with the first such day and that day's earliest deadline.
@@ -207,9 +211,9 @@ These are proved of a purge:
 - It prints "Removed case 1" only after that case's file has been replaced by the word "removed".
 
 The proofs of cases and purges each follow one desk. They show that it takes a lock and then reads
-the case, before it changes it. That the lock keeps other desks out is only tested. Nothing checks
-that the case's file is still the same one when the call ends, so don't move the folder or delete
-its files during a call. REVIEWS.md has the known bugs.
+the case, before it changes it. That the lock keeps other desks out is only tested. So is telling
+that the folder was moved, or that the file changed while the save waited for the disk. A change by
+hand in the instant before the new file takes its place is still lost. REVIEWS.md has the known bugs.
 
 Once its JSON has been read, a codes file is proved to be accepted exactly when it has none of the
 last four kinds of mistake above. No accepted `min_amount` is negative. Taking the spaces off the

@@ -12,8 +12,16 @@ const removed_mark = "removed\n"
 // Why a case can't be used.
 pub data Refused { message: Text }
 
-// An open case, which no other call can take up until this is dropped or its process ends.
-pub type Held { folder: Path, pub readonly number: Int, pub readonly case: Case, lock: io.File }
+pub Refused is Shown {
+  fn text(self) -> Text { @message }
+}
+
+// Keeps other desks from a case until it's dropped or its process ends. It doesn't stop anyone from
+// moving files by hand, so it also has the folder open, to tell that from another of the same name.
+type CaseLock { folder: Path, opened: io.File, number: Int, file: io.File }
+
+// An open case, which no other call can take up.
+pub type Held { pub readonly number: Int, pub readonly case: Case, lock: CaseLock }
   claim @case.closing is none
 
 fn file_of(folder: Path, number: Int) -> Path { "{folder}/{number}.case" }
@@ -120,22 +128,22 @@ pub fn hold(folder: Path, number: Int) -> Held {
   _ = load_open(folder, number)  // So that a case which is refused gets no lock file.
   check_writable(folder)
   lock = lock_case(folder, number)
-  Held { folder, number, case: load_open(folder, number), lock }
+  Held { number, case: load_open(folder, number), lock }
 }
 
-// Nobody else can change the case until the result is dropped.
-fn lock_case(folder: Path, number: Int) -> io.File {
-  claim never uses files except [io.open_to_write, io.create_new, io.File.lock]
+fn lock_case(folder: Path, number: Int) -> CaseLock {
+  claim never uses files except [files.read, io.open_to_write, io.create_new, io.File.lock]
   claim if succeeds { io.File.lock returned _ }
 
+  opened = io.open(folder)
   _ = io.open_to_write(file_of(folder, number), create: false)  // Or it couldn't be replaced.
 
-  lock = open_lock_file(folder, number)
-  lock.lock(wait: 0s) catch io.Error { reason: :busy, .. } {
+  file = open_lock_file(folder, number)
+  file.lock(wait: 0s) catch io.Error { reason: :busy, .. } {
     fail Refused { message: "case {number} is in another call right now" }
   }
 
-  lock
+  CaseLock { folder, opened, number, file }
 }
 
 // A save puts a new file in the case's place, so the lock is on an empty one beside it. That gets
@@ -155,9 +163,38 @@ fn load_open(folder: Path, number: Int) -> Case {
   }
 }
 
-// This is the only way for a call to change a case, and it lets go of it afterward.
-pub fn Held.replace(take self, case: Case) {
-  as_cleanup(() => io.save(file_of(@folder, @number), case.encode()))
+// This is the only way to change a case's file, which has to hold `found` still. Another desk has
+// its turn at the file only if it's clearing a copy of this case, or if the lock was deleted.
+fn CaseLock.replace(self, found: Case, contents: [u8]) {
+  claim never uses files except [files.read, io.update]
+  claim io.update.calls.size == 1 and succeeds == (io.update returned _)
+
+  io.update(file_of(@folder, @number), wait: 5s, stored => {
+    claim if succeeds { stored is some(bytes) and cases.decode(bytes) == found }
+    claim if succeeds { result == contents }
+
+    @check_unchanged(found, stored)
+    copy contents
+  }) catch io.Error { reason: :missing, .. } {
+    fail changed(@number)
+  }
+}
+
+fn CaseLock.check_unchanged(self, found: Case, stored: [u8]?) {
+  is_same_folder = io.stat(@folder) is some(now) and now.is_same_file(@opened.stat())
+  is_same_case = stored is some(bytes) and cases.decode(bytes) == found
+  if not (is_same_folder and is_same_case) { fail changed(@number) }
+}
+
+fn changed(number: Int) -> Refused {
+  Refused { message: "case {number} was changed or moved meanwhile" }
+}
+
+pub fn Held.replace(self, case: Case) { @lock.replace(@case, case.encode()) }
+
+// Fails unless the case is still as the call found it.
+pub fn Held.check_unchanged(self) {
+  @lock.check_unchanged(@case, file_changes.snapshot(file_of(@lock.folder, @number)).bytes)
 }
 
 // A purge that's under way. Any other waits until this is dropped or its process ends.
@@ -197,20 +234,19 @@ pub fn begin_purge(folder: Path) -> Purge {
 
 // Returns whether it removed the case.
 pub fn Purge.remove_if_old(self, number: Int, codes: [Code], cutoff: Date) -> Bool {
-  claim never uses files except [files.read, lock_case, io.save, io.remove]
-  claim io.save.calls.size <= 1
-  claim (succeeds and result) == (io.save(file_of(@folder, number), removed_mark.bytes) returned _)
+  claim never uses files except [files.read, lock_case, CaseLock.replace, io.remove]
+  claim CaseLock.replace.calls.size <= 1
+  claim (succeeds and result) == (CaseLock.replace(_, _, removed_mark.bytes) returned _)
   claim before io.remove(path, _) {
-    io.save returned _ and identical(path, lock_file_of(@folder, number))
+    CaseLock.replace returned _ and identical(path, lock_file_of(@folder, number))
   }
 
   // A case is removed only if it's old when it's read under its lock.
-  claim before io.save(path, _) {
-    identical(path, file_of(@folder, number))
+  claim before CaseLock.replace(lock, case, _) {
+    identical(file_of(lock.folder, lock.number), file_of(@folder, number))
       and lock_case(_, number) returned _
-      and after lock_case returned _ {
-        last load(_, number) returned some(case) and case.is_old(codes, cutoff)
-      }
+      and after lock_case returned _ { last load(_, number) returned some(case) }
+      and case.is_old(codes, cutoff)
   }
 
   // An old case isn't passed over in silence.
@@ -218,11 +254,11 @@ pub fn Purge.remove_if_old(self, number: Int, codes: [Code], cutoff: Date) -> Bo
     last load(_, number) returned found and not (found is some(case) and case.is_old(codes, cutoff))
   }
 
-  if not has_old_case(@folder, number, codes, cutoff) { return false }
-  _lock = lock_case(@folder, number)
-  if not has_old_case(@folder, number, codes, cutoff) { return false }  // A call has changed it.
+  if load_old(@folder, number, codes, cutoff) is none { return false }
+  lock = lock_case(@folder, number)
+  case = load_old(@folder, number, codes, cutoff) else return false  // A call has changed it.
   @check_no_copy_of(number)
-  io.save(file_of(@folder, number), removed_mark)
+  lock.replace(case, removed_mark)
 
   // The case can't change again, so it needs no lock. If that empty file stays, it does no harm.
   io.remove(lock_file_of(@folder, number), durable: false) catch _ {}
@@ -237,6 +273,7 @@ fn Purge.check_no_copy_of(self, number: Int) {
   }
 }
 
-fn has_old_case(folder: Path, number: Int, codes: [Code], cutoff: Date) -> Bool {
-  load(folder, number) is some(case) and case.is_old(codes, cutoff)
+fn load_old(folder: Path, number: Int, codes: [Code], cutoff: Date) -> Case? {
+  case = try load(folder, number)
+  if case.is_old(codes, cutoff) { case } else { none }
 }

@@ -67,21 +67,15 @@ fn take_call(book: rulebook.Rulebook, local_zone: zone.Zone, folder: Path?) -> u
 
 fn keep_new(folder: Path?, case: cases.Case?) -> Keeping {
   (some(place), some(new_case)) = (folder, case) else return :no_case
-  :kept(as_cleanup(() => case_folder.add(place, new_case)) catch e { return not_kept(e) })
+  :kept(as_cleanup(() => case_folder.add(place, new_case)) catch e { return not_kept("{e}") })
 }
 
 fn resume_case(book: rulebook.Rulebook, local_zone: zone.Zone, folder: Path, number: Int) -> u8 {
-  held = case_folder.hold(folder, number) catch e {
-    return match e {
-      case_folder.Refused(refused) => report_error(2, refused.message)
-      io.Error(error) => report_error(2, "{error}")
-    }
-  }
-
+  held = case_folder.hold(folder, number) catch e { return report_error(2, "{e}") }
   call_back(book, local_zone, held)
 }
 
-fn call_back(book: rulebook.Rulebook, local_zone: zone.Zone, take held: case_folder.Held) -> u8 {
+fn call_back(book: rulebook.Rulebook, local_zone: zone.Zone, held: case_folder.Held) -> u8 {
   claim interview.resume.calls.size == 1 and io.write_stdout.calls.size == 1
   claim before io.write_stdout(printed) {
     last interview.resume returned call
@@ -103,18 +97,21 @@ fn call_back(book: rulebook.Rulebook, local_zone: zone.Zone, take held: case_fol
 
 fn keep_again(
   book: rulebook.Rulebook,
-  take held: case_folder.Held,
+  held: case_folder.Held,
   call: interview.Callback,
 ) -> Keeping {
-  number = held.number
-  if call.outcome.is_cut_short() and not call.is_confirmed { return :kept(number) }
+  as_cleanup(() => {
+    if call.outcome.is_cut_short() and not call.is_confirmed { return held.check_unchanged() }
+    case = cases.of_call(book, call.outcome, call.statement) else panic("the call has a complaint")
+    held.replace(case)
+  }) catch e {
+    return not_kept("{e}")
+  }
 
-  case = cases.of_call(book, call.outcome, call.statement) else panic("the call has a complaint")
-  held.replace(case) catch e { return not_kept(e) }
-  :kept(number)
+  :kept(held.number)
 }
 
-fn not_kept(why: io.Error) -> Keeping {
+fn not_kept(why: Str) -> Keeping {
   _ = report_error(4, "the case couldn't be kept: {why}")
   :not_kept
 }
