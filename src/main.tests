@@ -1848,3 +1848,14 @@ test "if a case's lock is deleted, the first call to end keeps it, and the other
     expect results.sorted() == [(0, "1"), (4, "not kept")] and listed() == []
   })
 }
+
+test "on an ordinary disk, Ctrl-C at a follow-up keeps the case" with scenarios {
+  in_january(() => {
+    desk = start_command(with_cases)
+    desk.type_text(january_lamp + "1\n")
+    wait(1s)
+    desk.signal(:int)
+    expect desk.wait_for_exit(1s) == 130
+    expect desk.stdout() == report_with(january_lamp + "1\n", "Case: 1") and listed() == [ready(1)]
+  })
+}
