@@ -1859,3 +1859,54 @@ test "on an ordinary disk, Ctrl-C at a follow-up keeps the case" with scenarios 
     expect desk.stdout() == report_with(january_lamp + "1\n", "Case: 1") and listed() == [ready(1)]
   })
 }
+
+test "no slow or hung disk, and no number of signals, costs a call its report" with scenarios {
+  signal = each(unix.SignalKind.int, unix.SignalKind.hup, unix.SignalKind.term)
+  count = each(1, 2, 30)
+  fault: scenarios.DiskFault = each(:slow(1s), :slow(4s), :slow(1m), :stalled("cases"))
+  is_resumed = each(false, true)
+  last_answer = each("", finish)
+
+  // A simulated sync blocks the program, and SIGTERM doesn't wait for ever.
+  if signal is :term and fault == :slow(1m) { return }
+
+  in_january(() => {
+    whole_call = january_lamp + "1\nn\ny\n" + statement
+    desk = if is_resumed { start_call_back() } else { start_command(with_cases) }
+    desk.type_text(if is_resumed { "y\nn\ny\n" + statement } else { whole_call })
+    wait(1s)
+    scenarios.set_disk_fault(fault)
+    desk.type_text(last_answer)
+    for _ in 0..count {
+      wait(500ms)
+      desk.signal(signal)
+    }
+
+    // A disk that has hung isn't waited for.
+    exit_code = desk.wait_for_exit(if fault is :stalled(_) { 6s } else { 10m })
+    expect exit_code is not none
+    scenarios.set_disk_fault(:ok)
+
+    is_kept = case_of(desk.stdout()) == "1"
+    case_line = if is_kept { "Case: 1" } else { "Case: not kept" }
+    expect desk.stdout() == report_with(whole_call + last_answer, case_line)
+    expect desk.stderr().contains("the case couldn't be kept") != is_kept
+    if fault == :slow(1s) { expect is_kept }
+    if is_kept {
+      scenarios.power_loss()
+      expect resume(1).stderr.contains(if last_answer == finish { "Code: C1" } else { statement })
+    }
+  })
+}
+
+test "with no signal, a disk that has hung for an hour is waited for" with scenarios {
+  in_january(() => {
+    desk = start_command(with_cases)
+    wait(1s)
+    scenarios.set_disk_fault(:stalled("cases"))
+    desk.type_text(cafe_call)
+    wait(1h)
+    scenarios.set_disk_fault(:ok)
+    expect desk.wait_for_exit(1m) == 0 and desk.stdout() == report_with(cafe_call, "Case: 1")
+  })
+}
