@@ -1860,23 +1860,36 @@ test "on an ordinary disk, Ctrl-C at a follow-up keeps the case" with scenarios 
   })
 }
 
+// At a terminal, Enter alone makes a menu's first choice.
+fn give(desk: HostProcess, answer: Str, has_terminal: Bool) {
+  wait(100ms)
+  desk.type_text(
+    if not has_terminal { "{answer}\n" } else if answer == "1" { "\r" } else { "{answer}\r" }
+  )
+  wait(100ms)
+}
+
 test "no slow or hung disk, and no number of signals, costs a call its report" with scenarios {
   signal = each(unix.SignalKind.int, unix.SignalKind.hup, unix.SignalKind.term)
   count = each(1, 2, 30)
   fault: scenarios.DiskFault = each(:slow(1s), :slow(4s), :slow(1m), :stalled("cases"))
   is_resumed = each(false, true)
   last_answer = each("", finish)
+  has_terminal = each(false, true)
 
   // A simulated sync blocks the program, and SIGTERM doesn't wait for ever.
   if signal is :term and fault == :slow(1m) { return }
 
   in_january(() => {
     whole_call = january_lamp + "1\nn\ny\n" + statement
-    desk = if is_resumed { start_call_back() } else { start_command(with_cases) }
-    desk.type_text(if is_resumed { "y\nn\ny\n" + statement } else { whole_call })
-    wait(1s)
+    if is_resumed { _ = keep(january_lamp + "1\n") }
+    options = if is_resumed { "--resume 1" } else { "" }
+    desk =
+      start_command("{with_cases} {options}", has_piped_output: true, has_terminal: has_terminal)
+    answers = if is_resumed { "y\nn\ny\n" + statement } else { whole_call }
+    for answer in answers.lines() { give(desk, answer, has_terminal) }
     scenarios.set_disk_fault(fault)
-    desk.type_text(last_answer)
+    if last_answer == finish { give(desk, "1", has_terminal) }
     for _ in 0..count {
       wait(500ms)
       desk.signal(signal)
@@ -1890,7 +1903,8 @@ test "no slow or hung disk, and no number of signals, costs a call its report" w
     is_kept = case_of(desk.stdout()) == "1"
     case_line = if is_kept { "Case: 1" } else { "Case: not kept" }
     expect desk.stdout() == report_with(whole_call + last_answer, case_line)
-    expect desk.stderr().contains("the case couldn't be kept") != is_kept
+    shown = if has_terminal { desk.terminal_output() } else { desk.stderr() }
+    expect shown.contains("the case couldn't be kept") != is_kept
     if fault == :slow(1s) { expect is_kept }
     if is_kept {
       scenarios.power_loss()
@@ -1900,13 +1914,15 @@ test "no slow or hung disk, and no number of signals, costs a call its report" w
 }
 
 test "with no signal, a disk that has hung for an hour is waited for" with scenarios {
+  is_resumed = each(false, true)
   in_january(() => {
-    desk = start_command(with_cases)
+    desk = if is_resumed { start_call_back() } else { start_command(with_cases) }
+    whole_call = january_lamp + "1\nn\ny\n" + statement + finish
     wait(1s)
     scenarios.set_disk_fault(:stalled("cases"))
-    desk.type_text(cafe_call)
+    desk.type_text(if is_resumed { its_call_back } else { whole_call })
     wait(1h)
     scenarios.set_disk_fault(:ok)
-    expect desk.wait_for_exit(1m) == 0 and desk.stdout() == report_with(cafe_call, "Case: 1")
+    expect desk.wait_for_exit(1m) == 0 and desk.stdout() == report_with(whole_call, "Case: 1")
   })
 }
