@@ -14,7 +14,9 @@ None.
 7. A date that calls for the query is never taken without the interviewer's yes. It calls for one
    if it's typed for a follow-up, is before the transaction, and a code that the other facts don't
    rule out has a wait on it.
-8. A call's report goes whole to standard output, or else is shown whole with the questions.
+8. A call's report goes whole to standard output, once, or else is shown whole with the questions.
+   No slow disk, other desk, Ctrl-C or hang-up costs a call its report. It has a case's number only
+   if that case is known to be kept.
 9. An accepted codes file has a code, and no two codes, choices of one menu, or questions' names in
    the report, that are the same apart from spaces at their ends. The menu of complaints counts,
    with "Something else", and the names count with the report's own "Transaction date", "Amount",
@@ -83,6 +85,9 @@ None.
 - A case with no statement that's referred before the yes is asked for one, after the reason.
 - A yes isn't taken while the kept transaction date is later than today, as it can be at a desk in
   another time zone, since a new call would refuse that date. The menu of corrections opens instead.
+- Ctrl-C at a terminal's question is a key, and not a signal, so a slow save is then waited for
+  until a signal comes.
+- SIGTERM is treated like Ctrl-C, but ends the program within 15 seconds whatever it's waiting for.
 - A case is damaged if it can't be read, or if its file was changed by anything but this program.
 - A folder that can't be made or written stops a call before its first question. A full disk
   doesn't, if the folder is there.

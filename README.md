@@ -65,6 +65,10 @@ with "no code's conditions are met", and any other ending closes it for good.
 If it can't be kept, the program says why, prints the report with "Case: not kept" and exits with 4,
 unless it's 3. A disk that fails at the very end of the save may have the case even so.
 
+A slow disk is waited for. After Ctrl-C or a hang-up, the save gets five more seconds, and pressing
+Ctrl-C again changes nothing. If the save hasn't finished by then, the report says "Case: not kept",
+though the folder may have the case even so. The program then ends by that signal.
+
 **Calling back.** `--resume` judges an open case for today, by today's codes file. A kept complaint
 or answer is dropped, with a message, unless the file still has its id, wording and kind of answer,
 and for a menu, its choice's id and wording. A dropped complaint is asked for first.

@@ -79,7 +79,7 @@ pub fn add(folder: Path, case: Case) -> Int {
   claim before io.save_new(_, _, wait) { wait == 0s and last io.exists returned false }
   claim never uses files except [files.read, with_reserved, io.save_new]
 
-  var number = numbers(folder).last() else 0
+  var number = highest_number(folder)
   loop {
     number = number.checked_add(1) else fail io.error(folder, :too_large)
     path = file_of(folder, number)
@@ -92,6 +92,13 @@ pub fn add(folder: Path, case: Case) -> Int {
     }
 
     return number
+  }
+}
+
+// A listing can time out, but a save waits for as long as the disk takes.
+fn highest_number(folder: Path) -> Int {
+  loop {
+    return (numbers(folder) catch io.Error { reason: :busy, .. } { continue }).last() else 0
   }
 }
 

@@ -3,8 +3,8 @@
 must only panic explicitly
 
 import cli
+import cores
 import io
-import sockets
 import system
 import time
 import user
@@ -14,6 +14,7 @@ import ./cases
 import ./interview
 import ./report { Keeping, Outcome }
 import ./rulebook
+import ./signals { Watch }
 import ./waiting
 
 // Interviews a cardholder, and prints the dispute's reason code or a referral.
@@ -47,11 +48,19 @@ claim never uses files except [
   case_folder.Purge.remove_if_old,
 ]
 
+// After a signal, this is how long the case's save gets, and then the report's write.
+const grace = 5s
+
 fn report_error(exit_code: u8, message: Str) -> u8 {
   io.report(exit_code, "intake: {system.unquoted_line(message)}")
 }
 
-fn take_call(book: rulebook.Rulebook, local_zone: zone.Zone, folder: Path?) -> u8 {
+fn take_call(
+  book: rulebook.Rulebook,
+  local_zone: zone.Zone,
+  folder: Path?,
+  edit watch: Watch,
+) -> u8 {
   // A call prints one report, which is that of its own outcome.
   claim interview.conduct.calls.size == 1 and io.write_stdout.calls.size == 1
   claim before io.write_stdout(printed) {
@@ -60,22 +69,37 @@ fn take_call(book: rulebook.Rulebook, local_zone: zone.Zone, folder: Path?) -> u
       and printed == report.text(book, outcome, statement, keeping).bytes
   }
 
-  (outcome, statement) = interview.conduct(book, local_zone)
-  keeping = keep_new(folder, cases.of_call(book, outcome, statement))
-  print_report(report.text(book, outcome, statement, keeping), exit_code_for(outcome, keeping))
+  (outcome, statement) = watch.allow(0s, () => {
+    with Signals = signals.LeftToWatch {} { interview.conduct(book, local_zone) }
+  })
+
+  keeping = watch.allow(grace, () => keep_new(folder, cases.of_call(book, outcome, statement)))
+  text = report.text(book, outcome, statement, keeping)
+  print_report(text, exit_code_for(outcome, keeping), edit watch)
 }
 
+// The disk is reached from another thread, here and in `keep_again`, so that a signal can end the
+// wait for it.
 fn keep_new(folder: Path?, case: cases.Case?) -> Keeping {
   (some(place), some(new_case)) = (folder, case) else return :no_case
-  :kept(as_cleanup(() => case_folder.add(place, new_case)) catch e { return not_kept("{e}") })
+  number = cores.without_blocking(() => case_folder.add(place, new_case)) catch e {
+    return not_kept("{e}")
+  }
+
+  :kept(number)
 }
 
 fn resume_case(book: rulebook.Rulebook, local_zone: zone.Zone, folder: Path, number: Int) -> u8 {
   held = case_folder.hold(folder, number) catch e { return report_error(2, "{e}") }
-  call_back(book, local_zone, held)
+  signals.watching((edit watch) => call_back(book, local_zone, held, edit watch))
 }
 
-fn call_back(book: rulebook.Rulebook, local_zone: zone.Zone, held: case_folder.Held) -> u8 {
+fn call_back(
+  book: rulebook.Rulebook,
+  local_zone: zone.Zone,
+  held: case_folder.Held,
+  edit watch: Watch,
+) -> u8 {
   claim interview.resume.calls.size == 1 and io.write_stdout.calls.size == 1
   claim before io.write_stdout(printed) {
     last interview.resume returned call
@@ -89,10 +113,15 @@ fn call_back(book: rulebook.Rulebook, local_zone: zone.Zone, held: case_folder.H
       and cases.of_call(book, call.outcome, call.statement) == case
   }
 
-  call = interview.resume(book, local_zone, held.case.recall(book))
-  keeping = keep_again(book, held, call)
+  call = watch.allow(0s, () => {
+    with Signals = signals.LeftToWatch {} {
+      interview.resume(book, local_zone, held.case.recall(book))
+    }
+  })
+
+  keeping = watch.allow(grace, () => keep_again(book, held, call))
   text = report.text(book, call.outcome, call.statement, keeping)
-  print_report(text, exit_code_for(call.outcome, keeping))
+  print_report(text, exit_code_for(call.outcome, keeping), edit watch)
 }
 
 fn keep_again(
@@ -100,7 +129,7 @@ fn keep_again(
   held: case_folder.Held,
   call: interview.Callback,
 ) -> Keeping {
-  as_cleanup(() => {
+  cores.without_blocking(() => {
     if call.outcome.is_cut_short() and not call.is_confirmed { return held.check_unchanged() }
     case = cases.of_call(book, call.outcome, call.statement) else panic("the call has a complaint")
     held.replace(case)
@@ -121,12 +150,18 @@ fn exit_code_for(outcome: Outcome, keeping: Keeping) -> u8 {
 }
 
 // Returns `exit_code`, or 3 if the report couldn't be written.
-fn print_report(text: Str, exit_code: u8) -> u8 {
+fn print_report(text: Str, exit_code: u8, edit watch: Watch) -> u8 {
   // No call is lost. If its report isn't written, all of it is shown, and the exit code says so.
   claim io.write_stdout(text.bytes) returned _ or Stderr.write(text.bytes) called
   claim result == if io.write_stdout returned _ { exit_code } else { 3 }
 
-  as_cleanup(() => io.write_stdout(text)) catch e {
+  failure: io.Error? = watch.allow(grace, () => {
+    io.write_stdout(text) catch e { return e }
+    none
+  })
+
+  if failure is some(e) {
+    watch.begin_exit()  // Standard error may be stuck too.
     failure_code = report_error(3, "the report couldn't be written: {e}")
     _ = Stderr.write(text)  // If this fails too, there's nowhere left to say so.
     return failure_code
@@ -211,21 +246,14 @@ fn purge_old(book: rulebook.Rulebook, folder: Path, cutoff: time.Date, today: ti
   if is_line_lost { 3 } else { exit_code }
 }
 
-// A signal only cancels the open question, so that the call still ends with a referral. A write
-// that's stuck can then take 7 s to give up, and there has to be time left to show the report.
-fn until_signal(call: fn() -> u8) -> u8 {
-  (exit_code, received) = sockets.until_signal([:int, :term, :hup], 10s, call)
-  if received is some(signal) { Signals.exit_with_signal(signal) }
-  exit_code
-}
-
 fn main() -> u8 {
   options = cli.read<Options>("intake") catch e { return cli.report(e) }
   source = io.read_text(options.codes.path()) catch e { return report_error(2, "{e}") }
   book = rulebook.parse(source) catch e { return report_error(2, "the codes file: {e.message}") }
   local_zone = zone.local(system.time_zone()) catch e { return report_error(2, "{e}") }
 
-  given = options.cases else return until_signal(() => take_call(book, local_zone, none))
+  given = options.cases
+    else return signals.watching((edit watch) => take_call(book, local_zone, none, edit watch))
   folder = given.path()
   if options.list {
     return list_waiting(book, folder, interview.today_in(local_zone))
@@ -235,10 +263,8 @@ fn main() -> u8 {
     return purge_old(book, folder, cutoff, interview.today_in(local_zone))
   }
 
-  if options.resume is some(number) {
-    return until_signal(() => resume_case(book, local_zone, folder, number))
-  }
+  if options.resume is some(number) { return resume_case(book, local_zone, folder, number) }
 
   case_folder.prepare(folder) catch e { return report_error(2, "{e}") }
-  until_signal(() => take_call(book, local_zone, folder))
+  signals.watching((edit watch) => take_call(book, local_zone, folder, edit watch))
 }

@@ -15,6 +15,10 @@ if not shutil.which("strace") or subprocess.run(slowly + ["true"]).returncode !=
     pathlib.Path(os.environ["SKIP_FILE"]).write_text("strace can't run here")
     raise SystemExit
 
+# Whatever runs this script may be ignoring these, and the desks would then ignore them too.
+for kind in [signal.SIGINT, signal.SIGHUP]:
+    signal.signal(kind, signal.SIG_DFL)
+
 today = datetime.date.today()
 until_menu = f"{today}\n12.00\nOak Cafe\n2\n1\ny\nBilled two times.\n"
 
@@ -65,3 +69,17 @@ def call(index):
 
 with concurrent.futures.ThreadPoolExecutor(len(endings)) as pool:
     list(pool.map(call, range(len(endings))))
+
+# A desk that was started with a signal ignored, as by `&` or nohup, goes on ignoring it.
+desk = subprocess.Popen(
+    ["sh", "-c", 'trap "" INT HUP; exec "$PROGRAM" "$0"', codes], text=True,
+    stdin=subprocess.PIPE, stdout=subprocess.PIPE, stderr=subprocess.PIPE,
+)
+
+print(until_menu, end="", file=desk.stdin, flush=True)
+assert "What next?\n" in desk.stderr
+for kind in [signal.SIGINT, signal.SIGHUP]:
+    desk.send_signal(kind)
+
+time.sleep(0.5)
+assert desk.communicate("1\n", timeout=60)[0].startswith("Code: P1") and desk.returncode == 0

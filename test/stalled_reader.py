@@ -7,6 +7,7 @@ import datetime
 import os
 import signal
 import subprocess
+import time
 
 codes = os.path.join(os.path.dirname(__file__), "..", "codes.json")
 
@@ -40,3 +41,31 @@ def call(_):
 
 with concurrent.futures.ThreadPoolExecutor(30) as pool:
     list(pool.map(call, range(30)))
+
+
+# However often Ctrl-C is pressed, the report is still shown. If standard error is stuck as well, the
+# program ends even so.
+def interrupted_call(is_all_stuck):
+    screen, screen_input = os.pipe()
+    desk = subprocess.Popen(
+        [os.environ["PROGRAM"], codes], text=True,
+        stdin=subprocess.PIPE, stdout=full_pipe(), stderr=screen_input,
+    )
+
+    os.close(screen_input)
+    statement = "x" * 200_000  # This is more than a pipe holds.
+    print(datetime.date.today(), "49.90", "Lamp Shop", "6", statement, sep="\n", file=desk.stdin)
+    desk.stdin.flush()
+    with open(screen) as seen:
+        assert "What next?\n" in seen
+        for _ in range(3):
+            desk.send_signal(signal.SIGINT)
+            time.sleep(0.5)
+
+        assert is_all_stuck or seen.read().endswith(f"\nStatement:\n  {statement}\n")
+        assert desk.wait(60) == -signal.SIGINT
+
+
+signal.signal(signal.SIGINT, signal.SIG_DFL)  # Whatever runs this script may be ignoring it.
+with concurrent.futures.ThreadPoolExecutor(2) as pool:
+    list(pool.map(interrupted_call, [False, True]))
