@@ -25,6 +25,15 @@ grep -q 'The editor failed' err
 polish true '  it nvr came' "$PWD/no-such-folder"
 grep -q 'The editor failed' err
 
+# An editor that saves Latin-1 is caught before the next menu, and the same words in UTF-8 are taken.
+polish 'printf "I paid \24349 at the Caf\351.\n" >' '  it nvr came'
+sed -n '/^What next/,$p' err | sed '1d; /^What next/,$d' > between
+grep -q "didn't save UTF-8 text" between
+grep -qF 'I paid �49 at the Caf�.' between
+grep -q 'The statement is unchanged' between
+polish 'printf "I paid £49 at the Café.\n" >' '  I paid £49 at the Café.'
+if grep -q 'UTF-8\|unchanged' err; then exit 1; fi
+
 # An editor may print something, as ed and emacsclient do.
 polish 'echo Editing' '  it nvr came'
 head -n 1 out | grep -q '^Code: C1' || { echo "the report begins: $(head -n 1 out)"; exit 1; }
