@@ -1,0 +1,44 @@
+#!/usr/bin/env python3
+# Whatever bytes the editor saves, the statement is exactly what they say in UTF-8. If they aren't
+# UTF-8 text, it's as it was, and the interviewer is told so and shown what can be read.
+import datetime
+import itertools
+import os
+import pathlib
+import subprocess
+
+codes = os.path.join(os.path.dirname(__file__), "..", "codes.json")
+
+
+def polish(statement, saved):
+    pathlib.Path("saved").write_bytes(saved)
+    answers = [str(datetime.date.today()), "49.90", "Lamp Shop", "1", "n", "y", statement, "3", "1"]
+    done = subprocess.run(
+        [os.environ["PROGRAM"], codes], env=os.environ | {"VISUAL": "cp saved", "TMPDIR": "."},
+        input="\n".join(answers), capture_output=True, encoding="utf-8", check=True, timeout=60,
+    )
+
+    return done.stdout.split("\nStatement:\n")[1], done.stderr.split("What next?\n")[1]
+
+
+def indented(text):
+    return "".join(f"  {line}\n" for line in text.replace("\0", "\ufffd").splitlines())
+
+
+# A statement may have a U+FFFD already, as in a case that was garbled before, so neither finding
+# nor counting those tells whether an edit is sound.
+statements = ["It never came.", "At the Caf\ufffd.", "I paid \ufffd49 at the Caf\ufffd."]
+edits = ["Plain.", "At the Café.", "I paid £49\nat the Café.", "It’s the Caf\ufffd, €5.", "届かない"]
+encodings = ["utf-8", "latin-1", "cp1252", "shift_jis", "utf-16", "utf-16-le", "utf-32-be"]
+saves = {f"{edit}\n".encode(name, "replace") for edit in edits for name in encodings}
+saves |= {"Café".encode()[:-1], b"\xff", b"Overlong \xc0\xaf", b"Surrogate \xed\xa0\x80"}
+
+for statement, saved in itertools.product(statements, sorted(saves)):
+    kept, seen = polish(statement, saved)
+    readable = saved.decode("utf-8", "replace")
+    if readable.encode() == saved and b"\0" not in saved:
+        assert kept == indented(readable) and "unchanged" not in seen, (statement, saved, seen)
+    else:
+        assert kept == indented(statement), (statement, saved, kept)
+        assert "didn't save UTF-8 text" in seen and "statement is unchanged" in seen, (saved, seen)
+        assert all(word in seen for word in readable.split() if word.isascii() and word.isalpha())
