@@ -67,7 +67,8 @@ None.
   the interviewer can type it again. With no terminal, what the editor prints goes to standard
   error.
 - If the editor fails or the call is cut short after an edit was saved, the edit is left in the
-  temporary folder. The screen names that file, and the report doesn't.
+  temporary folder. The screen names that file, and the report doesn't. An edit that isn't UTF-8 is
+  only shown, and its file is removed.
 - A date that the cardholder can't give meets no condition, so a code that needs it is refused.
 - If a call is cut short partway through a question, that question counts as unanswered, or keeps
   its earlier answer if it was being corrected. The query about a date is part of its question.

@@ -15,6 +15,10 @@ report. On a terminal, choose from a menu with the arrow keys or by typing a few
 finishing, you can correct any fact, polish the statement in the editor that VISUAL or EDITOR names,
 or refer the call yourself. Ctrl-C ends the call with a referral that has what's known so far.
 
+If the editor doesn't save UTF-8 text, you're told at once and shown what could be read of it, and
+the statement stays as it was. A file with a NUL in it, as UTF-16 has, doesn't count as text. A "�"
+that's saved as UTF-8 is taken like any other character.
+
 A mistyped year could skip a wait. So when you type a follow-up date that's before the transaction,
 and a code that the other facts don't rule out has a wait on it, you're asked: "That is 361 days
 before the transaction. Is it right?" Yes keeps the date, and no asks for it again. This has two

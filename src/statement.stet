@@ -1,9 +1,12 @@
 // Taking down the cardholder's statement, and polishing it.
 import io
+import system
 import terminal
 import unicode
 import user
 import ./ask
+
+const nul = "\u{0}"
 
 pub fn take_down() -> Text { ask.words("Cardholder's statement") }
 
@@ -13,6 +16,12 @@ pub fn polish(statement: Str) -> Text {
 
   edited = open_editor(statement) catch e { return keep(statement, "The editor failed: {e}.") }
   match edited {
+    // Either `MarkNotUtf8` added the NUL, or this is UTF-16, which can otherwise pass for UTF-8.
+    :saved(text) if text.contains(nul) => {
+      ask.say("The editor didn't save UTF-8 text. This is what could be read of it:")
+      for line in text.replace(nul, "").lines() { ask.say("  {line}") }
+      keep(statement, "Set the editor to save UTF-8.")
+    }
     :saved(text) => {
       polished = unicode.trim(text)
       if polished.is_blank() { keep(statement, "A statement can't be blank.") } else { polished }
@@ -40,7 +49,32 @@ fn open_editor(statement: Str) -> user.EditResult {
 }
 
 fn run_editor(statement: Str) -> user.EditResult {
-  user.any_editor("{statement}\n", io.temp_folder(), ".txt")
+  draft = statement.replace(nul, "\u{fffd}")  // That's how a report prints one.
+
+  // allow(bypassed-provider): it only has to see the edit as it's read back
+  with Fs = MarkNotUtf8 {} { user.any_editor("{draft}\n", io.temp_folder(), ".txt") }
+}
+
+// `any_editor` turns bytes that aren't UTF-8 into U+FFFD, which a sound edit may have too. So this
+// tells them apart first, by adding a NUL.
+type MarkNotUtf8 {}
+
+MarkNotUtf8 is Fs {
+  forward begin,
+    write,
+    list,
+    list_with_stat,
+    stat_path,
+    prefetch,
+    mkdir,
+    mkdir_above,
+    rename,
+    remove
+
+  fn read(self, at: system.At, max_bytes: Int) -> Fs.read {
+    result = Fs.read(at, max_bytes)
+    if result is :ok(bytes) and bytes.utf8() is none { :ok(concat([bytes, nul])) } else { result }
+  }
 }
 
 // `any_editor` has no option for the editor's output. But it runs the command with sh, so a

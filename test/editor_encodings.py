@@ -10,11 +10,11 @@ import subprocess
 codes = os.path.join(os.path.dirname(__file__), "..", "codes.json")
 
 
-def polish(statement, saved):
+def polish(statement, saved, editor="cp saved"):
     pathlib.Path("saved").write_bytes(saved)
     answers = [str(datetime.date.today()), "49.90", "Lamp Shop", "1", "n", "y", statement, "3", "1"]
     done = subprocess.run(
-        [os.environ["PROGRAM"], codes], env=os.environ | {"VISUAL": "cp saved", "TMPDIR": "."},
+        [os.environ["PROGRAM"], codes], env=os.environ | {"VISUAL": editor, "TMPDIR": "."},
         input="\n".join(answers), capture_output=True, encoding="utf-8", check=True, timeout=60,
     )
 
@@ -27,7 +27,7 @@ def indented(text):
 
 # A statement may have a U+FFFD already, as in a case that was garbled before, so neither finding
 # nor counting those tells whether an edit is sound.
-statements = ["It never came.", "At the Caf\ufffd.", "I paid \ufffd49 at the Caf\ufffd."]
+statements = ["It never came.", "A stray \0.", "At the Caf\ufffd.", "I paid \ufffd49 at the Caf\ufffd."]
 edits = ["Plain.", "At the Café.", "I paid £49\nat the Café.", "It’s the Caf\ufffd, €5.", "届かない"]
 encodings = ["utf-8", "latin-1", "cp1252", "shift_jis", "utf-16", "utf-16-le", "utf-32-be"]
 saves = {f"{edit}\n".encode(name, "replace") for edit in edits for name in encodings}
@@ -42,3 +42,8 @@ for statement, saved in itertools.product(statements, sorted(saves)):
         assert kept == indented(statement), (statement, saved, kept)
         assert "didn't save UTF-8 text" in seen and "statement is unchanged" in seen, (saved, seen)
         assert all(word in seen for word in readable.split() if word.isascii() and word.isalpha())
+
+# An editor that changes nothing brings no warning, whatever the statement has.
+for statement in statements:
+    kept, seen = polish(statement, b"", editor="true")
+    assert kept == indented(statement) and "UTF-8" not in seen, (statement, seen)
