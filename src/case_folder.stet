@@ -175,6 +175,7 @@ fn load_open(folder: Path, number: Int) -> Case {
 fn CaseLock.replace(self, found: Case, contents: [u8]) {
   claim never uses files except [files.read, io.update]
   claim io.update.calls.size == 1 and succeeds == (io.update returned _)
+  claim before io.update(path) { identical(path, file_of(@folder, @number)) }
 
   io.update(file_of(@folder, @number), wait: 5s, stored => {
     claim if succeeds { stored is some(bytes) and cases.decode(bytes) == found }
@@ -197,7 +198,12 @@ fn changed(number: Int) -> Refused {
   Refused { message: "case {number} was changed or moved meanwhile" }
 }
 
-pub fn Held.replace(self, case: Case) { @lock.replace(@case, case.encode()) }
+pub fn Held.replace(self, case: Case) {
+  claim never uses files except [CaseLock.replace]
+  claim before CaseLock.replace(_, found, contents) { found == @case and contents == case.encode() }
+
+  @lock.replace(@case, case.encode())
+}
 
 // Fails unless the case is still as the call found it.
 pub fn Held.check_unchanged(self) {
