@@ -73,7 +73,11 @@ MarkNotUtf8 is Fs {
 
   fn read(self, at: system.At, max_bytes: Int) -> Fs.read {
     result = Fs.read(at, max_bytes)
-    if result is :ok(bytes) and bytes.utf8() is none { :ok(concat([bytes, nul])) } else { result }
+    :ok(bytes) = result else return result
+    if bytes.utf8() is not none { return result }
+
+    marked = concat([bytes, nul])
+    if marked.size <= max_bytes { :ok(marked) } else { :failed(:too_large) }
   }
 }
 
