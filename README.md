@@ -52,7 +52,8 @@ On 7 January 2027, that prints:
 It exits with 0 after a code or a referral, 1 if the call was cut short, 2 if it couldn't start, and
 3 if the report couldn't be written, as on a full disk. It then says why on standard error, and
 shows the whole report there. Standard output may have the first part of it. If the answers come
-from a file, and a report of megabytes is stuck in a pipe, a signal ends the program before that.
+from a file, and a report of megabytes is stuck in a pipe, a signal may end the program before that.
+It does if standard error is stuck too.
 
 ## Cases
 
@@ -221,7 +222,8 @@ These are proved of a purge:
 The proofs of cases and purges each follow one desk. They show that it takes a lock and then reads
 the case, before it changes it. That the lock keeps other desks out is only tested. So is telling
 that the folder was moved, or that the file changed while the save waited for the disk. A change by
-hand in the instant before the new file takes its place is still lost. REVIEWS.md has the known bugs.
+hand in the instant before the new file takes its place is still lost. REVIEWS.md has the known
+bugs.
 
 Once its JSON has been read, a codes file is proved to be accepted exactly when it has none of the
 last four kinds of mistake above. No accepted `min_amount` is negative. Taking the spaces off the
@@ -237,10 +239,13 @@ The proofs stop at the words, the clock and the disk. These are only tested:
   were chosen, and that it leaves out needless answers.
 - That a call is referred by the interviewer or cut short only when that happened, and that one
   that's cut short lists what's known.
-- That the statement is the one that was last typed or saved.
+- That the statement is the one that was last typed or saved, and that an edit which isn't UTF-8 is
+  refused.
 - The exit code, and the message about a report that couldn't be written.
 - That no crash, power cut, failing disk or second desk loses or damages a case, changes a closed
   one, or gives a number twice.
+- That a desk which is busy or stuck holds up no other case.
+- That no slow disk, Ctrl-C or hang-up ends the program before its report.
 - That a call's case is saved, under the number in its report, and which referrals close it.
 - That the closing date in a case's file, which a purge goes by, is its report's interview date.
 - Finding the folder's cases, and telling that one is damaged.

@@ -1,5 +1,9 @@
 # Reviews
 
+Bugs 1, 2, 4, 6 and 7 below have been fixed. So has the harm of bug 3: with the lock deleted, two
+calls can still take up one case, but only the first to save it is kept. Bug 5, and what's listed
+for the owner to decide, stay as built.
+
 ## 2027-01-07, of commit ca7126e
 
 Tried on the built program, with the sample codes unless it says otherwise:
