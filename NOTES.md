@@ -31,8 +31,8 @@ None.
     than today, so the list is the same after a purge as before.
 14. Once a case is reported as removed, nothing of the cardholder's call is left in the folder, and
     no crash or second desk brings it back.
-15. A desk that's busy or stuck doesn't keep another from saving or removing a different case, except
-    that purges of one folder take turns.
+15. A desk that's busy or stuck doesn't keep another from saving or removing a different case,
+    except that purges of one folder take turns.
 16. A call never replaces a case that's closed, removed or someone else's. A call or a purge changes
     a case only if it's still as it was found, in the same folder.
 

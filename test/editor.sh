@@ -25,7 +25,7 @@ grep -q 'The editor failed' err
 polish true '  it nvr came' "$PWD/no-such-folder"
 grep -q 'The editor failed' err
 
-# An editor that saves Latin-1 is caught before the next menu, and the same words in UTF-8 are taken.
+# An editor that saves Latin-1 is caught before the next menu. The same words in UTF-8 are taken.
 polish 'printf "I paid \24349 at the Caf\351.\n" >' '  it nvr came'
 sed -n '/^What next/,$p' err | sed '1d; /^What next/,$d' > between
 grep -q "didn't save UTF-8 text" between

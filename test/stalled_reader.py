@@ -43,8 +43,8 @@ with concurrent.futures.ThreadPoolExecutor(30) as pool:
     list(pool.map(call, range(30)))
 
 
-# However often Ctrl-C is pressed, the report is still shown. If standard error is stuck as well, the
-# program ends even so.
+# However often Ctrl-C is pressed, the report is still shown. If standard error is stuck as well,
+# the program ends even so.
 def interrupted_call(is_all_stuck):
     screen, screen_input = os.pipe()
     desk = subprocess.Popen(
