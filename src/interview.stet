@@ -275,7 +275,7 @@ fn Interview.run(edit self) -> Outcome {
 
   loop {
     invariant is_updated(@heard, old @heard)
-    invariant keeps_answers(@heard, old @heard)  // This is for rule 6 in NOTES.md.
+    invariant keeps_answers(@heard, old @heard)  // So no question is asked twice.
     invariant not @statement.is_blank()
 
     outcome = follow_up(@book, @zone, edit @heard)
