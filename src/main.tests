@@ -19,13 +19,19 @@ fn at_desk(scene: fn()) {
   overlapping = codes.replace(`["in_person"]`, `["in_person", "phone"]`)
   files: [(Str, [u8])] = [("codes", codes), ("broken", broken), ("overlapping", overlapping)]
   scenarios.run(main, autostart: false, files: files, () => {
-    move_clock(samples.date("2026-03-20").start_of_day() + 12h - Clock.now())
+    go_to("2026-03-20")
     scene()
   })
 }
 
-const lamp = "2026-02-01\n49.90\nLamp Shop\n"
-const never_came = lamp + "1\ny\n2026-03-01\ny\n"
+// Sets the clock to noon UTC on that day.
+pub fn go_to(day: Str) {
+  move_clock(samples.date(day).start_of_day() + 12h - Clock.now())
+}
+
+// The date, the amount and the merchant, for the desk in March.
+const february_charge = "2026-02-01\n49.90\nLamp Shop\n"
+const never_came = february_charge + "1\ny\n2026-03-01\ny\n"
 const statement = "It never came.\n"
 const finish = "1\n"
 
@@ -94,7 +100,7 @@ test "different menus may each have a choice with the same wording" with scenari
 test "a question's name may begin with one of the report's own" with scenarios {
   at_desk(() => {
     codes = samples.codes_text().replace("Card shared", "Amount agreed")
-    result = run_with_codes(codes, lamp + "5\nn\n2\n" + statement + finish)
+    result = run_with_codes(codes, february_charge + "5\nn\n2\n" + statement + finish)
     expect result.exit_code == 0 and listed_facts(result.stdout).has("Amount agreed: no")
   })
 }
@@ -183,7 +189,7 @@ table Call       | answers: Str            | expected: Str {
 test "each call ends as it should" with scenarios {
   at_desk(() => {
     for call in Call.all {
-      result = interview_with(lamp + call.answers + statement + finish)
+      result = interview_with(february_charge + call.answers + statement + finish)
       expect verdict(result) == call.expected and result.exit_code == 0
     }
   })
@@ -191,7 +197,7 @@ test "each call ends as it should" with scenarios {
 
 test "a promised date that the cardholder can't recall doesn't skip the wait" with scenarios {
   at_desk(() => {
-    printed = straight(lamp + "1\ny\n?\n")
+    printed = straight(february_charge + "1\ny\n?\n")
     expect printed.starts_with("Referral: no code's conditions are met")
     expect printed.contains(`"Promised delivery" must be known, by the deadline of 2026-06-01`)
     expect printed.contains("Promised delivery: not known")
@@ -200,8 +206,10 @@ test "a promised date that the cardholder can't recall doesn't skip the wait" wi
 
 test "two codes that both qualify are referred" with scenarios {
   at_desk(() => {
-    expect run_command("overlapping", input: lamp + "5\nn\n3\n" + statement + finish).stdout
-        .lines()[..3]
+    expect run_command(
+      "overlapping",
+      input: february_charge + "5\nn\n3\n" + statement + finish,
+    ).stdout.lines()[..3]
       == [
         "Referral: more than one code qualifies",
         "  F1 (Fraud, card present) qualifies, until 2026-06-01",
@@ -233,7 +241,7 @@ test "a merchant or a statement that has only invisible spaces is asked for agai
 
 test "an amount with a point between its thousands is asked for again" with scenarios {
   at_desk(() => {
-    broken = lamp + "3\ny\nn\n"
+    broken = february_charge + "3\ny\nn\n"
     printed = straight(broken.replace("49.90", "1.500\n1500"))
     expect printed.starts_with("Code: C2") and printed.contains("Amount: 1500.00\n")
   })
@@ -281,14 +289,19 @@ test "control characters that are typed reach neither the screen nor the report"
 
 test "today is the desk's own date" with scenarios {
   at_desk(() => {
-    input = lamp + "1\ny\n2026-03-05\ny\n" + statement + finish
+    input = february_charge + "1\ny\n2026-03-05\ny\n" + statement + finish
     expect verdict(run_command("TZ=NZDT-13 codes", input: input)).starts_with("Code: C1")
     expect run_command("TZ=Nowhere/Land codes", input: input).exit_code == 2
   })
 }
 
 test "a report that can't be written is an error, and is shown with the questions" with scenarios {
-  input = each(never_came + statement + finish, never_came + statement + refer + "Odd\n", lamp, "")
+  input = each(
+    never_came + statement + finish,
+    never_came + statement + refer + "Odd\n",
+    february_charge,
+    "",
+  )
   at_desk(() => {
     desk = start_command("codes")
     desk.close_output()
@@ -320,15 +333,16 @@ test "a corrected call ends as if the right answer had been given at first" with
     expect corrected(never_came.replace("Lamp", "Lamb"), "4\nLamp Shop\n") == right
 
     // A question that now matters is asked, and one that was answered already isn't.
-    expect corrected(lamp + "1\ny\n2026-03-10\n", "6\ny\n2026-03-01\ny\n") == right
-    expect corrected(lamp + "3\ny\nn\n", "5\n1\ny\n2026-03-01\n") == right
+    expect corrected(february_charge + "1\ny\n2026-03-10\n", "6\ny\n2026-03-01\ny\n") == right
+    expect corrected(february_charge + "3\ny\nn\n", "5\n1\ny\n2026-03-01\n") == right
   })
 }
 
 test "a correction can take a code away, with the facts that no longer matter" with scenarios {
   at_desk(() => {
     too_early = corrected(never_came, "6\ny\n2026-03-10\n")
-    expect too_early == straight(lamp + "1\ny\n2026-03-10\n") and too_early.starts_with("Referral")
+    expect too_early == straight(february_charge + "1\ny\n2026-03-10\n")
+      and too_early.starts_with("Referral")
     expect corrected(never_came, "2\n2025-02-01\n").contains("its filing deadline was 2025-06-01")
   })
 }
@@ -337,7 +351,7 @@ test "after a correction, nothing is asked for a code that an earlier answer rul
     with scenarios {
   at_desk(() => {
     // It came broken and the merchant wasn't contacted. No, it never came.
-    result = interview_with(lamp + "3\nn\n" + statement + "2\n5\n1\n" + finish)
+    result = interview_with(february_charge + "3\nn\n" + statement + "2\n5\n1\n" + finish)
     expect not result.stderr.contains("Was a delivery date promised?") and result.exit_code == 0
     expect result.stdout.contains(`is refused: "Merchant contacted" must be yes`)
     expect listed_facts(result.stdout)[3..]
@@ -349,7 +363,7 @@ test "nobody is told to try again on a day when their answers would still refuse
     with scenarios {
   at_desk(() => {
     // The merchant wasn't contacted, and then a promised date turns up whose wait isn't over.
-    not_contacted = corrected(lamp + "1\nn\nn\n", "6\ny\n2026-03-10\n")
+    not_contacted = corrected(february_charge + "1\nn\nn\n", "6\ny\n2026-03-10\n")
     expect not_contacted.lines()[1].ends_with(`is refused: "Merchant contacted" must be yes`)
     expect listed_facts(not_contacted).has("Merchant contacted: no")
   })
@@ -360,7 +374,7 @@ test "of two waits, a referral gives the one that ends later" with scenarios {
     short = `{"question": "promised_date", "must": {"wait_full_days": 15}},`
     long = short.replace("15", "90")
     scenarios.write_file("codes", samples.codes_text().replace(short, short + long))
-    reason = straight(lamp + "1\ny\n2026-03-10\n").lines()[1]
+    reason = straight(february_charge + "1\ny\n2026-03-10\n").lines()[1]
     expect reason.ends_with("and by then the deadline of 2026-06-01 will have passed")
   })
 }
@@ -368,7 +382,7 @@ test "of two waits, a referral gives the one that ends later" with scenarios {
 test "a call that's cut short after a correction keeps the answers that still matter"
     with scenarios {
   at_desk(() => {
-    result = interview_with(lamp + "3\ny\nn\n" + statement + "2\n5\n1\n")
+    result = interview_with(february_charge + "3\ny\nn\n" + statement + "2\n5\n1\n")
     expect result.exit_code == 1
     expect listed_facts(result.stdout)[3..]
       == ["Complaint: It never came", "Merchant contacted: yes"]
@@ -403,7 +417,7 @@ test "a deadline that passes at midnight during the call takes the code away" wi
 
 // Types `before` on 20 March, and `after` from the first second of 21 March. Returns the report.
 fn across_midnight(before: Str, after: Str) -> Text {
-  move_clock(samples.date("2026-03-20").start_of_day() + 12h - Clock.now())
+  go_to("2026-03-20")
   desk = start_command("codes")
   desk.type_text(before)
   wait(1s)
@@ -417,7 +431,7 @@ fn across_midnight(before: Str, after: Str) -> Text {
   desk.stdout()
 }
 
-const due_on_the_21st = lamp + "1\ny\n2026-03-05\n"
+const due_on_the_21st = february_charge + "1\ny\n2026-03-05\n"
 const last_day_is_the_20th = "2025-11-20\n49.90\nLamp Shop\n1\nn\n"
 const refer = "4\n"
 
@@ -434,7 +448,7 @@ test "a wait that ends at midnight brings its code back, with the questions it n
 
 test "follow-ups that cross midnight are judged on the new day" with scenarios {
   at_desk(() => {
-    due = across_midnight(lamp + "1\ny\n", "2026-03-05\ny\n" + statement + finish)
+    due = across_midnight(february_charge + "1\ny\n", "2026-03-05\ny\n" + statement + finish)
     expect due.starts_with("Code: C1") and due == straight(due_on_the_21st + "y\n")
 
     late = across_midnight(last_day_is_the_20th, "y\n" + statement + finish)
@@ -470,7 +484,7 @@ test "a call that's referred or cut short after midnight says where the codes st
 
 test "a referral after midnight counts an answer that the wait had made needless" with scenarios {
   at_desk(() => {
-    not_contacted = lamp + "1\nn\nn\n" + statement + "2\n6\ny\n2026-03-05\n"
+    not_contacted = february_charge + "1\nn\nn\n" + statement + "2\n6\ny\n2026-03-05\n"
     expect across_midnight(not_contacted, refer + "Odd\n").lines()[1]
       == `  C1 (Goods or services not received) is refused: "Merchant contacted" must be yes`
   })
@@ -486,13 +500,14 @@ test "a transaction can be dated the new day once midnight has passed" with scen
 // Runs the scene at noon UTC on 7 January 2027, when last year's number is still a habit.
 fn in_january(scene: fn()) {
   at_desk(() => {
-    move_clock(samples.date("2027-01-07").start_of_day() + 12h - Clock.now())
+    go_to("2027-01-07")
     scene()
   })
 }
 
-const january_lamp = "2027-01-02\n49.90\nLamp Shop\n"
-const promised_for = january_lamp + "1\ny\n"
+// The date, the amount and the merchant, for the desk in January.
+const january_charge = "2027-01-02\n49.90\nLamp Shop\n"
+const promised_for = january_charge + "1\ny\n"
 
 // Gives the answers and the statement, and finishes. The call has to bring just these queries.
 fn with_queries(answers: Str, distances: [Str]) -> Text {
@@ -561,9 +576,9 @@ test "the transaction's own date isn't queried, and nor is one that isn't known"
 
 test "an early date is queried only if a code that remains has a wait on it" with scenarios {
   in_january(() => {
-    expect with_queries(january_lamp + "4\n1\n2026-12-01\n", [])
+    expect with_queries(january_charge + "4\n1\n2026-12-01\n", [])
       .starts_with("Code: C3 (Canceled recurring payment)\nFiling deadline: 2027-05-02\n")
-    expect with_queries(january_lamp + "4\n2\ny\n2026-12-01\ny\n", ["32 days"])
+    expect with_queries(january_charge + "4\n2\ny\n2026-12-01\ny\n", ["32 days"])
       .starts_with("Code: C4 (Refund not processed)\nFiling deadline: 2027-05-02\n")
   })
 }
@@ -647,7 +662,8 @@ test "a terminal's menus give the same report as plain lines" with scenarios {
     reply(desk, "statement", "I paid in cash.\r")
     reply(desk, "Finish with code P2", "\r")
     expect desk.wait_for_exit(1m) == 0
-    expect desk.stdout() == interview_with(lamp + "2\n2\ny\ny\nI paid in cash.\n" + finish).stdout
+    expect desk.stdout()
+      == interview_with(february_charge + "2\n2\ny\ny\nI paid in cash.\n" + finish).stdout
   })
 }
 
@@ -678,7 +694,7 @@ test "a signal refers the call, and then ends the program" with scenarios {
   has_menus = each(true, false)
   at_desk(() => {
     desk = if has_menus { start_at_terminal() } else { start_command("codes") }
-    if not has_menus { desk.type_text(lamp) }
+    if not has_menus { desk.type_text(february_charge) }
     wait(1s)
     desk.signal(signal)
     expect desk.wait_for_exit(1s) == Int(signal.exit_code())
@@ -720,8 +736,18 @@ test "drawn calls reach every ending, also after a correction and midnight" with
 }
 
 const with_cases = "codes --cases cases"
-const lamp_call = promised_for + "2027-01-06\n" + statement + finish
-const readme_call = charged_wrongly + "1\ny\nI was charged twice.\n" + finish
+
+// The lamp never came, and the input ends there. The case is open, and ready at once.
+const cut_short_call = january_charge + "1\n"
+
+// Resumes that case, and closes it with C1.
+const call_back_for_c1 = "y\nn\ny\n" + statement + finish
+
+// The lamp was promised for 6 January, so the call is referred and its case waits until the 22nd.
+const waiting_call = promised_for + "2027-01-06\n" + statement + finish
+
+// The lamp was charged twice, which closes the case with P1.
+const duplicate_call = charged_wrongly + "1\ny\nI was charged twice.\n" + finish
 
 fn keep(input: Str) -> CommandResult { run_command(with_cases, input: input) }
 
@@ -738,7 +764,7 @@ fn stored(number: Int) -> Text? { scenarios.read_file("cases/{number}.case") }
 
 test "a call that's kept is as before, with its case's number in the report" with scenarios {
   in_january(() => {
-    for i, input in [lamp_call, readme_call, january_lamp + "6\n", january_lamp + "2\n"] {
+    for i, input in [waiting_call, duplicate_call, january_charge + "6\n", january_charge + "2\n"] {
       expect keep(input)
         == CommandResult { ..interview_with(input), stdout: report_with(input, "Case: {i + 1}") }
     }
@@ -747,11 +773,11 @@ test "a call that's kept is as before, with its case's number in the report" wit
 
 test "a call that ends before its complaint keeps nothing" with scenarios {
   in_january(() => {
-    for input in ["", "2027-01-02\n49.90\n", january_lamp] {
+    for input in ["", "2027-01-02\n49.90\n", january_charge] {
       expect keep(input) == interview_with(input)
     }
 
-    expect case_of(keep(lamp_call).stdout) == "1"
+    expect case_of(keep(waiting_call).stdout) == "1"
   })
 }
 
@@ -761,9 +787,9 @@ test "a new case comes after the highest, and other files don't count" with scen
       scenarios.write_file("cases/{name}", "")
     }
 
-    expect case_of(keep(lamp_call).stdout) == "11"
+    expect case_of(keep(waiting_call).stdout) == "11"
     scenarios.write_file("cases/{Int.max_value()}.case", "")
-    expect case_of(keep(lamp_call).stdout) == "not kept"
+    expect case_of(keep(waiting_call).stdout) == "not kept"
   })
 }
 
@@ -779,9 +805,9 @@ test "a signal doesn't stop the case from being kept" with scenarios {
 }
 
 test "a full disk loses the case, and not the report" with scenarios {
-  input = each(readme_call, charged_wrongly)
+  input = each(duplicate_call, charged_wrongly)
   in_january(() => {
-    _ = keep(lamp_call)
+    _ = keep(waiting_call)
     scenarios.set_disk_fault(:full)
     why = `intake: the case couldn't be kept: "cases/2.case": the disk is full`
     expect keep(input) == CommandResult {
@@ -808,22 +834,18 @@ fn set_mode(path: Path, mode: Int) {
 
 test "a folder that can't be used stops the call before any question" with scenarios {
   in_january(() => {
-    expect run_command("codes --cases broken", input: lamp_call)
+    expect run_command("codes --cases broken", input: waiting_call)
       == refusal(`"broken": it isn't a folder`)
 
-    _ = keep(lamp_call)
+    _ = keep(waiting_call)
     set_mode("cases/1.case", 0o444)
     expect resume(1) == refusal(`"cases/1.case": access is denied`)
 
     set_mode("cases", 0o555)
-    expect keep(lamp_call) == refusal(`"cases": access is denied`)
+    expect keep(waiting_call) == refusal(`"cases": access is denied`)
     expect resume(1) == refusal(`"cases": access is denied`)
     expect listed() == [waits(1)]
   })
-}
-
-fn go_to(day: Str) {
-  move_clock(samples.date(day).start_of_day() + 12h - Clock.now())
 }
 
 fn listed() -> List<Text> {
@@ -846,7 +868,7 @@ fn change_codes(from: Str, to: Str) {
 
 test "the lamp call waits, is ready, and leaves the list after its deadline" with scenarios {
   in_january(() => {
-    expect keep(lamp_call).exit_code == 0
+    expect keep(waiting_call).exit_code == 0
     expect listed() == ["1 waits until 2027-01-22, file by 2027-05-02: 49.90 Lamp Shop"]
     go_to("2027-01-21")
     expect listed() == [waits(1)]
@@ -864,9 +886,9 @@ const not_contacted_call = "2026-12-20\n49.90\nLamp Shop\n1\ny\n2026-12-10\ny\nn
 test "a case that's closed, or that waiting won't help, isn't listed" with scenarios {
   in_january(() => {
     for input in [
-      readme_call,
+      duplicate_call,
       promised_for + "2027-01-06\n" + statement + refer + "Odd\n",
-      january_lamp + "6\n",
+      january_charge + "6\n",
       not_contacted_call + statement + finish,
       promised_for + "?\n",
       promised_for + "2027-04-17\n",
@@ -882,9 +904,9 @@ test "a case that's closed, or that waiting won't help, isn't listed" with scena
 
 test "the list is in order of the day to file by, and then of number" with scenarios {
   in_january(() => {
-    _ = keep(lamp_call)
+    _ = keep(waiting_call)
     expect case_of(keep("2027-01-02\n49.90\n").stdout) is none
-    second = keep(january_lamp + "2\n")
+    second = keep(january_charge + "2\n")
     expect case_of(second.stdout) == "2" and second.exit_code == 1
     expect listed() == [ready(2, file_by: "2027-04-02"), waits(1)]
     go_to("2027-04-03")
@@ -900,7 +922,7 @@ test "the list goes by today's codes file" with scenarios {
   )
 
   in_january(() => {
-    _ = keep(lamp_call)
+    _ = keep(waiting_call)
     change_codes(from, to)
     expect listed() == [line]
   })
@@ -908,7 +930,7 @@ test "the list goes by today's codes file" with scenarios {
 
 test "a merchant can't pass for a line of the list" with scenarios {
   in_january(() => {
-    _ = keep(lamp_call.replace("Lamp Shop", "Lamp\r2 ready\u{1b}[2J"))
+    _ = keep(waiting_call.replace("Lamp Shop", "Lamp\r2 ready\u{1b}[2J"))
     expect listed() == [waits(1).replace("Lamp Shop", "Lamp\u{fffd}2 ready\u{fffd}[2J")]
   })
 }
@@ -922,7 +944,7 @@ test "a damaged case is named, the rest are listed, and its number isn't used ag
     with scenarios {
   damaged = each(1, 2)
   in_january(() => {
-    for _ in 0..2 { _ = keep(lamp_call) }
+    for _ in 0..2 { _ = keep(waiting_call) }
     cut_in_half(damaged)
     expect run_command("{with_cases} --list") == CommandResult {
       exit_code: 4,
@@ -930,7 +952,7 @@ test "a damaged case is named, the rest are listed, and its number isn't used ag
       stderr: "intake: case {damaged} is damaged\n",
     }
 
-    expect case_of(keep(lamp_call).stdout) == "3"
+    expect case_of(keep(waiting_call).stdout) == "3"
   })
 }
 
@@ -948,7 +970,7 @@ test "the list needs a folder, and doesn't make one" with scenarios {
 
 test "a list that can't be written is an error" with scenarios {
   in_january(() => {
-    _ = keep(lamp_call)
+    _ = keep(waiting_call)
     desk = start_command("{with_cases} --list")
     desk.close_output()
     expect desk.wait_for_exit(1m) == 3
@@ -961,10 +983,10 @@ fn resume(number: Int, input: Str = "") -> CommandResult {
   run_command("{with_cases} --resume {number}", input: input)
 }
 
-// Runs the scene on the day that the lamp call, which is case 1, can be tried again.
-fn after_lamp_call(scene: fn()) {
+// Runs the scene on the day that `waiting_call`, which is case 1, can be tried again.
+fn with_ready_case(scene: fn()) {
   in_january(() => {
-    _ = keep(lamp_call)
+    _ = keep(waiting_call)
     go_to("2027-01-22")
     scene()
   })
@@ -988,7 +1010,7 @@ const lamp_account = """
   """
 
 test "a resumed case asks only for what's missing, and a code closes it" with scenarios {
-  after_lamp_call(() => {
+  with_ready_case(() => {
     result = resume(1, "\ny\ny\n" + finish)
     expect result.stderr.starts_with(
       lamp_account
@@ -1016,9 +1038,9 @@ test "a resumed case asks only for what's missing, and a code closes it" with sc
 }
 
 test "a case that's resumed too early stays open, and too late is refused" with scenarios {
-  after_lamp_call(() => {
+  with_ready_case(() => {
     go_to("2027-01-21")
-    expect resume(1, "y\n" + finish).stdout == report_with(lamp_call, "Case: 1")
+    expect resume(1, "y\n" + finish).stdout == report_with(waiting_call, "Case: 1")
     expect listed() == [waits(1)]
 
     go_to("2027-05-03")
@@ -1032,7 +1054,7 @@ test "a case that's resumed too early stays open, and too late is refused" with 
 const later_promise = "n\n6\ny\n2027-01-20\n"
 
 test "after a no, a fact is corrected, and the facts are shown again" with scenarios {
-  after_lamp_call(() => {
+  with_ready_case(() => {
     result = resume(1, "n\n1\n" + later_promise + "y\n" + finish)
     menu = """
       Which is wrong?
@@ -1059,7 +1081,7 @@ test "after a no, a fact is corrected, and the facts are shown again" with scena
 }
 
 test "a call that's cut short replaces its case only after the yes" with scenarios {
-  after_lamp_call(() => {
+  with_ready_case(() => {
     before = stored(1)
     for input in ["", "n\n", "n\n6\ny\n", "n\n7\n", later_promise] {
       result = resume(1, input)
@@ -1074,7 +1096,7 @@ test "a call that's cut short replaces its case only after the yes" with scenari
 }
 
 test "a referral in place of the yes closes the case" with scenarios {
-  after_lamp_call(() => {
+  with_ready_case(() => {
     result = resume(1, "n\n7\nIt came\n")
     referral = "Referral: the interviewer's decision: It came"
     expect verdict(result) == referral and result.exit_code == 0 and listed() == []
@@ -1103,7 +1125,7 @@ test "a case that has no statement is asked for one, however it ends" with scena
   )
 
   in_january(() => {
-    _ = keep(january_lamp + "2\n")
+    _ = keep(january_charge + "2\n")
     expect resume(1, "y\n").stderr
       .contains("Statement:\n  (none taken)\n\n{still_true}What is wrong with the charge?\n")
     result = resume(1, input)
@@ -1114,7 +1136,7 @@ test "a case that has no statement is asked for one, however it ends" with scena
 const is_dropped = "is dropped, since the codes file no longer has it as it was asked.\n"
 
 test "a dropped answer is asked for again, after the yes" with scenarios {
-  after_lamp_call(() => {
+  with_ready_case(() => {
     change_codes("Promised delivery date", "Date promised")
     result = resume(1, "y\nn\ny\n" + finish)
     expect result.stderr.starts_with(
@@ -1129,7 +1151,7 @@ test "a dropped answer is asked for again, after the yes" with scenarios {
 }
 
 test "a dropped complaint is asked for first" with scenarios {
-  after_lamp_call(() => {
+  with_ready_case(() => {
     before = stored(1)
     change_codes("It never came", "It didn't come")
     cut_short = resume(1)
@@ -1148,7 +1170,7 @@ test "a dropped complaint is asked for first" with scenarios {
 }
 
 test "an answer that no code needs today is still shown, and can be corrected" with scenarios {
-  after_lamp_call(() => {
+  with_ready_case(() => {
     go_to("2027-05-03")
     expect resume(1, "n\n").stderr.contains("  6. Promised delivery: 2027-01-06 (117 days ago)\n")
   })
@@ -1170,7 +1192,7 @@ test "a desk that's a day behind gives no code for tomorrow's transaction" with 
 }
 
 test "a resumed case that can't be kept stays as it was" with scenarios {
-  after_lamp_call(() => {
+  with_ready_case(() => {
     scenarios.set_disk_fault(:full)
     result = resume(1, "y\ny\n" + finish)
     expect verdict(result).starts_with("Code: C1") and case_of(result.stdout) == "not kept"
@@ -1180,7 +1202,7 @@ test "a resumed case that can't be kept stays as it was" with scenarios {
 
 test "a case that's unknown or damaged is refused, and so are options that don't go together"
     with scenarios {
-  after_lamp_call(() => {
+  with_ready_case(() => {
     cut_in_half(1)
     expect resume(1) == refusal("case 1 is damaged")
     for number in [9, 0] { expect resume(number) == refusal("there's no case {number}") }
@@ -1199,8 +1221,8 @@ test "a case that's unknown or damaged is refused, and so are options that don't
 
 test "a case is in one call at a time, and a killed call leaves it as it was" with scenarios {
   typed = each("", later_promise + "y\n")
-  after_lamp_call(() => {
-    _ = keep(lamp_call.replace("01-06", "01-07"))
+  with_ready_case(() => {
+    _ = keep(waiting_call.replace("01-06", "01-07"))
     desk = start_command("{with_cases} --resume 1")
     desk.type_text(typed)
     wait(1s)
@@ -1218,12 +1240,12 @@ test "whatever fails in a new call, no case is lost or damaged, and its number i
     with scenarios {
   has_earlier_case = each(false, true)
   in_january(() => {
-    if has_earlier_case { _ = keep(lamp_call) }
-    result = simulate(() => keep(lamp_call.replace("Lamp Shop", "Rug Shop")))
+    if has_earlier_case { _ = keep(waiting_call) }
+    result = simulate(() => keep(waiting_call.replace("Lamp Shop", "Rug Shop")))
     scenarios.power_loss()
 
     go_to("2027-01-07")
-    expect keep(lamp_call).exit_code == 0
+    expect keep(waiting_call).exit_code == 0
     lines = listed()
     expect lines.count(line => line.ends_with("Lamp Shop")) == if has_earlier_case { 2 } else { 1 }
     if case_of(result.stdout)?.to_int() is some(number) {
@@ -1241,7 +1263,7 @@ test "whatever fails in a new call, no case is lost or damaged, and its number i
 
 test "whatever fails in a resumed call, its case is as it was or as the call ended" with scenarios {
   in_january(() => {
-    for _ in 0..3 { _ = keep(lamp_call) }
+    for _ in 0..3 { _ = keep(waiting_call) }
     go_to("2027-01-22")
     _ = resume(2, "y\ny\n")
     _ = resume(3, "y\ny\n" + finish)
@@ -1266,7 +1288,7 @@ test "whatever fails in a resumed call, its case is as it was or as the call end
 test "desks that keep cases at once each get a number of their own" with scenarios {
   in_january(() => {
     results = simulate(only: [], () => tasks.map_index(3, desk => {
-      keep(lamp_call.replace("Lamp Shop", "Shop {desk}"))
+      keep(waiting_call.replace("Lamp Shop", "Shop {desk}"))
     }))
 
     lines = listed()
@@ -1280,7 +1302,7 @@ test "desks that keep cases at once each get a number of their own" with scenari
 
 test "of two desks that close a case at once, one is refused" with scenarios {
   inputs = ["y\ny\n" + finish, "n\n7\nIt came\n"]
-  after_lamp_call(() => {
+  with_ready_case(() => {
     results = simulate(only: [], () => tasks.map_index(2, desk => resume(1, inputs[desk])))
     expect results.map(result => result.exit_code).sorted() == [0, 2]
     closer = results.first_where(result => result.exit_code == 0) else panic("one closed it")
@@ -1289,9 +1311,9 @@ test "of two desks that close a case at once, one is refused" with scenarios {
 }
 
 test "the list sees a case whole, even while it's being kept or replaced" with scenarios {
-  after_lamp_call(() => {
+  with_ready_case(() => {
     list = "{with_cases} --list"
-    scenarios.check_concurrent(with_cases, list, reads: [list], first_input: lamp_call)
+    scenarios.check_concurrent(with_cases, list, reads: [list], first_input: waiting_call)
     scenarios.check_concurrent(
       "{with_cases} --resume 1",
       list,
@@ -1328,7 +1350,7 @@ test "drawn cases reach every ending when they're resumed" with scenarios {
 }
 
 test "a case is resumed with a terminal's menus, where Enter isn't a yes" with scenarios {
-  after_lamp_call(() => {
+  with_ready_case(() => {
     desk = start_command("{with_cases} --resume 1", has_piped_output: true, has_terminal: true)
     reply(desk, "still true", "\rn\r")
     reply(desk, "Refer for another reason", "Refer\r")
@@ -1357,10 +1379,10 @@ fn folder_has(words: Str) -> Bool {
 const cafe_call = "2027-01-07\n12.00\nOak Cafe\n2\n1\ny\nBilled two times.\n" + finish
 const book_barn = "3 ready, file by 2027-05-30: 30.00 Book Barn"
 
-// Case 1 was closed on 7 January, and case 2 is the lamp call. Case 3 was cut short on 1 March.
+// Case 1 was closed on 7 January, and case 2 is `waiting_call`. Case 3 was cut short on 1 March.
 fn with_three_cases(today: Str, scene: fn()) {
   in_january(() => {
-    expect verdict(keep(cafe_call)).starts_with("Code: P1") and keep(lamp_call).exit_code == 0
+    expect verdict(keep(cafe_call)).starts_with("Code: P1") and keep(waiting_call).exit_code == 0
     go_to("2027-03-01")
     expect keep("2027-03-01\n30.00\nBook Barn\n2\n").exit_code == 1
     go_to(today)
@@ -1452,7 +1474,7 @@ test "a wrong date, option or folder stops a purge before anything is removed" w
 test "a removed case's number isn't given to another" with scenarios {
   with_three_cases("2028-01-01", () => {
     expect purge("2028-01-01") == removed([1, 2, 3])
-    expect case_of(keep(lamp_call).stdout) == "4"
+    expect case_of(keep(waiting_call).stdout) == "4"
     expect resume(3) == refusal("case 3 was removed")
   })
 }
@@ -1498,11 +1520,11 @@ test "a removed case leaves no copy behind, whatever failed when it was saved" w
   is_resumed = each(false, true)
   in_january(() => {
     if is_resumed {
-      _ = keep(lamp_call)
+      _ = keep(waiting_call)
       _ = simulate(() => resume(1, "y\n" + finish))
     } else {
       expect keep("").exit_code == 1
-      _ = simulate(() => keep(lamp_call))
+      _ = simulate(() => keep(waiting_call))
     }
 
     go_to("2100-01-01")
@@ -1635,8 +1657,8 @@ test "a desk that's stopped as its hidden copy appears doesn't hold up a new cal
   })
 }
 
-const open_call = "2027-05-03\n5.00\nRug Shop\n1\n"
-const its_call_back = "y\nn\ny\n" + statement + finish
+// This is like `cut_short_call`, for a rug that was charged on 3 May.
+const cut_short_in_may = "2027-05-03\n5.00\nRug Shop\n1\n"
 
 // Runs a command that has to end within five seconds, and to say nothing of any trouble.
 fn promptly(options: Str, input: Str = "") -> Text {
@@ -1673,7 +1695,7 @@ test "wherever a desk is stuck, the others keep, close and remove other cases" w
         wait(1s)
       },
       _ => {
-        number = number_in(promptly("", open_call))
+        number = number_in(promptly("", cut_short_in_may))
         scenarios.set_disk_fault(:slow(1m), optional: true)
         number
       },
@@ -1685,9 +1707,9 @@ test "wherever a desk is stuck, the others keep, close and remove other cases" w
     stuck.signal(:stop)
     scenarios.set_disk_fault(:ok)
 
-    second = number_in(promptly("", open_call))
+    second = number_in(promptly("", cut_short_in_may))
     for number in [first, second] {
-      expect number_in(promptly("--resume {number}", its_call_back)) == number
+      expect number_in(promptly("--resume {number}", call_back_for_c1)) == number
     }
 
     // Purges take turns.
@@ -1712,10 +1734,9 @@ fn rename(from: Path, to: Path) {
   scenarios.main_host().run_function(() => io.rename(from, to) catch e { panic("{e}") })
 }
 
-// Keeps a call whose input ends after its complaint, and leaves its call back at the first
-// question.
+// Keeps `cut_short_call` as case 1, and leaves its call back at the first question.
 fn start_call_back() -> HostProcess {
-  expect case_of(keep(january_lamp + "1\n").stdout) == "1"
+  expect case_of(keep(cut_short_call).stdout) == "1"
   desk = start_command("{with_cases} --resume 1")
   expect becomes_true(1s, () => desk.stderr().ends_with(still_true))
   desk
@@ -1730,7 +1751,7 @@ test "a call back whose folder was archived replaces no case, and makes no folde
     if has_new_folder { expect case_of(keep(cafe_call).stdout) == "1" }
     cafe = stored(1)
 
-    desk.type_text(its_call_back)
+    desk.type_text(call_back_for_c1)
     expect desk.wait_for_exit(1m) == 4
     expect desk.stdout().starts_with("""
       Code: C1 (Goods or services not received)
@@ -1747,14 +1768,14 @@ test "a call back doesn't reopen a case that was closed behind its back" with sc
   in_january(() => {
     desk = start_call_back()
     scenarios.write_file("copy/1.case", stored(1) else panic("that case was kept"))
-    expect run_command("codes --cases copy --resume 1", input: its_call_back).exit_code == 0
+    expect run_command("codes --cases copy --resume 1", input: call_back_for_c1).exit_code == 0
     closed = scenarios.read_file("copy/1.case") else panic("that case was kept")
     scenarios.write_file("cases/1.case", closed)
 
     desk.type_text("y\n")
     desk.close_input()
     expect desk.wait_for_exit(1m) == 4
-    expect desk.stdout() == report_with(january_lamp + "1\n", "Case: not kept")
+    expect desk.stdout() == report_with(cut_short_call, "Case: not kept")
     expect stored(1) == closed and listed() == []
   })
 }
@@ -1765,7 +1786,7 @@ type Meddling = closed | removed | damaged | deleted | swapped | archived | arch
 fn meddle(meddling: Meddling) {
   match meddling {
     :closed | :swapped => {
-      other = if meddling is :closed { cafe_call } else { lamp_call }
+      other = if meddling is :closed { cafe_call } else { waiting_call }
       _ = run_command("codes --cases other", input: other)
       rename("other/1.case", "cases/1.case")
     }
@@ -1777,7 +1798,7 @@ fn meddle(meddling: Meddling) {
     // The new case 1 is someone else's, though it has the very same bytes.
     :archived_for_a_twin => {
       rename("cases", "archive")
-      _ = keep(january_lamp + "1\n")
+      _ = keep(cut_short_call)
     }
   }
 }
@@ -1796,8 +1817,8 @@ test "however a call back ends, a case that isn't as it was found stays, and the
     ("", false),
     ("y\n", false),
     ("n\n6\nOdd\nIt came.\n", false),
-    (its_call_back, false),
-    (its_call_back, true),
+    (call_back_for_c1, false),
+    (call_back_for_c1, true),
   )
 
   in_january(() => {
@@ -1841,7 +1862,7 @@ test "if a case's lock is deleted, the first call to end keeps it, and the other
     second = start_command("{with_cases} --resume 1")
     wait(1s)
     results = simulate(only: [], () => tasks.map([first, second], desk => {
-      desk.type_text(its_call_back)
+      desk.type_text(call_back_for_c1)
       (desk.wait_for_exit(1m) else panic("the call ended"), case_of(desk.stdout()) else "")
     }))
 
@@ -1852,11 +1873,11 @@ test "if a case's lock is deleted, the first call to end keeps it, and the other
 test "on an ordinary disk, Ctrl-C at a follow-up keeps the case" with scenarios {
   in_january(() => {
     desk = start_command(with_cases)
-    desk.type_text(january_lamp + "1\n")
+    desk.type_text(cut_short_call)
     wait(1s)
     desk.signal(:int)
     expect desk.wait_for_exit(1s) == 130
-    expect desk.stdout() == report_with(january_lamp + "1\n", "Case: 1") and listed() == [ready(1)]
+    expect desk.stdout() == report_with(cut_short_call, "Case: 1") and listed() == [ready(1)]
   })
 }
 
@@ -1881,8 +1902,8 @@ test "no slow or hung disk, and no number of signals, costs a call its report" w
   if signal is :term and fault == :slow(1m) { return }
 
   in_january(() => {
-    whole_call = january_lamp + "1\nn\ny\n" + statement
-    if is_resumed { _ = keep(january_lamp + "1\n") }
+    whole_call = cut_short_call + "n\ny\n" + statement
+    if is_resumed { _ = keep(cut_short_call) }
     options = if is_resumed { "--resume 1" } else { "" }
     desk =
       start_command("{with_cases} {options}", has_piped_output: true, has_terminal: has_terminal)
@@ -1917,10 +1938,10 @@ test "with no signal, a disk that has hung for an hour is waited for" with scena
   is_resumed = each(false, true)
   in_january(() => {
     desk = if is_resumed { start_call_back() } else { start_command(with_cases) }
-    whole_call = january_lamp + "1\nn\ny\n" + statement + finish
+    whole_call = cut_short_call + "n\ny\n" + statement + finish
     wait(1s)
     scenarios.set_disk_fault(:stalled("cases"))
-    desk.type_text(if is_resumed { its_call_back } else { whole_call })
+    desk.type_text(if is_resumed { call_back_for_c1 } else { whole_call })
     wait(1h)
     scenarios.set_disk_fault(:ok)
     expect desk.wait_for_exit(1m) == 0 and desk.stdout() == report_with(whole_call, "Case: 1")

@@ -2,6 +2,7 @@
 // what was typed last for each fact, and has the model judge every question and the report.
 import random { Rng }
 import server/scenarios { HostProcess, move_clock, run_command, start_command, wait }
+import ./main { go_to }
 import ./model { Color, Complaint, ModelCode, Said, Story, Topic, date, pick }
 
 pub type Ending = code | no_code | several | referred | cut_short
@@ -35,7 +36,7 @@ data HungUp {}
 
 // Plays one call, on a codes file named "drawn" that has these codes.
 pub fn play(codes: [ModelCode], seed: u64) -> Played {
-  move_clock(date(0).start_of_day() + 12h - Clock.now())
+  go_to("{date(0)}")
   var player = Player { rng: random.new(seed), codes, desk: start_command("drawn") }
   ending = player.hold_call() catch HungUp {} { Ending.cut_short }
 
@@ -46,7 +47,7 @@ pub fn play(codes: [ModelCode], seed: u64) -> Played {
 // Plays a call that's kept in a new folder, and calls back while its case is open, each time with
 // the next of these codes files. Then it purges the case. Returns how the resumed calls ended.
 pub fn play_case(files: [List<ModelCode>], seed: u64) -> List<Ending> {
-  move_clock(date(0).start_of_day() + 12h - Clock.now())
+  go_to("{date(0)}")
   command = "drawn --cases cases-{seed}"
   scenarios.write_file("drawn", model.codes_file(files[0]))
   var player = Player {
@@ -62,7 +63,7 @@ pub fn play_case(files: [List<ModelCode>], seed: u64) -> List<Ending> {
   var endings = List<Ending>()
   for codes in files[1..] {
     today = player.story.today + player.rng.below(3)
-    move_clock(date(today).start_of_day() + 12h - Clock.now())
+    go_to("{date(today)}")
     scenarios.write_file("drawn", model.codes_file(codes))
     kept.story.today = today
     expect run_command("{command} --list") == scenarios.CommandResult { stdout: kept.list(codes) }
@@ -99,7 +100,7 @@ fn Kept.check_purges(edit self, command: Str, codes: [ModelCode]) {
   loop {
     @story.today += 1
     today = date(@story.today)
-    move_clock(today.start_of_day() + 12h - Clock.now())
+    go_to("{today}")
     is_old = model.last_day_kept(codes, @story, @closed_on) < @story.today
     expect run_command("{command} --purge {today}")
       == scenarios.CommandResult { stdout: if is_old { "Removed case 1\n" } else { "" } }
