@@ -794,13 +794,16 @@ test "a new case comes after the highest, and other files don't count" with scen
 }
 
 test "a signal doesn't stop the case from being kept" with scenarios {
+  (signal, exit_code) = each((unix.SignalKind.hup, 129), (unix.SignalKind.int, 130))
+  input = each(cut_short_call, promised_for)
   in_january(() => {
     desk = start_command(with_cases)
-    desk.type_text(promised_for)
+    desk.type_text(input)
     wait(1s)
-    desk.signal(:hup)
-    expect desk.wait_for_exit(1s) == 129
-    expect desk.stdout() == report_with(promised_for, "Case: 1") and stored(1) is not none
+    desk.signal(signal)
+    expect desk.wait_for_exit(1s) == exit_code
+    expect desk.stdout() == report_with(input, "Case: 1")
+    expect stored(1) is not none and listed() == [ready(1)]
   })
 }
 
@@ -1867,17 +1870,6 @@ test "if a case's lock is deleted, the first call to end keeps it, and the other
     }))
 
     expect results.sorted() == [(0, "1"), (4, "not kept")] and listed() == []
-  })
-}
-
-test "on an ordinary disk, Ctrl-C at a follow-up keeps the case" with scenarios {
-  in_january(() => {
-    desk = start_command(with_cases)
-    desk.type_text(cut_short_call)
-    wait(1s)
-    desk.signal(:int)
-    expect desk.wait_for_exit(1s) == 130
-    expect desk.stdout() == report_with(cut_short_call, "Case: 1") and listed() == [ready(1)]
   })
 }
 
