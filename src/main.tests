@@ -1,19 +1,30 @@
 // These tests run the real main on a simulated machine.
-import extra/tui
-import server/scenarios {
-  CommandResult, HostProcess, becomes_true, move_clock, run_command, start_command, wait,
-}
-import file_details
 import random
 import sim
 import tasks
 import unix
+import server/scenarios {
+  CommandResult, HostProcess, becomes_true, move_clock, run_command, start_command, wait,
+}
 import ./model
 import ./player { Ending, Played }
 import ./samples
+import ./scenes/helpers/at_the_desk {
+  change_codes, interview_with, listed_facts, refusal, reply, start_at_terminal, straight, verdict,
+}
+import ./scenes/helpers/in_the_folder {
+  book_barn, case_of, cut_in_half, folder_has, keep, lamp_account, listed, number_in, purge, ready,
+  removed, report_with, resume, set_mode, start_call_back, still_true, stored, waits, whole_folder,
+  with_cases, with_ready_case, with_three_cases,
+}
+import ./scenes/helpers/sample_calls {
+  cafe_call, call_back_for_c1, charged_wrongly, cut_short_call, cut_short_in_may, duplicate_call,
+  february_charge, finish, january_charge, later_promise, never_came, not_contacted_call,
+  promised_for, refer, statement, waiting_call,
+}
 
 // Runs the scene at noon UTC on 20 March 2026.
-fn at_desk(scene: fn()) {
+pub fn at_desk(scene: fn()) {
   codes = samples.codes_text()
   broken = codes.replace(`"C2"`, `"C1"`)
   overlapping = codes.replace(`["in_person"]`, `["in_person", "phone"]`)
@@ -28,16 +39,6 @@ fn at_desk(scene: fn()) {
 pub fn go_to(day: Str) {
   move_clock(samples.date(day).start_of_day() + 12h - Clock.now())
 }
-
-// The date, the amount and the merchant, for the desk in March.
-const february_charge = "2026-02-01\n49.90\nLamp Shop\n"
-const never_came = february_charge + "1\ny\n2026-03-01\ny\n"
-const statement = "It never came.\n"
-const finish = "1\n"
-
-fn interview_with(input: Str) -> CommandResult { run_command("codes", input: input) }
-
-fn verdict(result: CommandResult) -> Text { result.stdout.cut('\n').0 }
 
 test "a codes file that's missing or wrong stops the program" with scenarios {
   at_desk(() => {
@@ -247,11 +248,6 @@ test "an amount with a point between its thousands is asked for again" with scen
   })
 }
 
-fn listed_facts(report: Str) -> List<Text> {
-  listed = report.cut_text("\nFacts:\n").1 else return []
-  listed.cut_text("\n\n").0.lines().map(line => "{line.trim()}")
-}
-
 test "a call that's cut short at any question is referred, with what's known" with scenarios {
   // Each line that's typed, and the fact that it adds to the report.
   steps: [(Str, Text?)] = [
@@ -321,8 +317,6 @@ fn corrected(answers: Str, fix: Str) -> Text {
   expect result.exit_code == 0
   result.stdout
 }
-
-fn straight(answers: Str) -> Text { interview_with(answers + statement + finish).stdout }
 
 test "a corrected call ends as if the right answer had been given at first" with scenarios {
   at_desk(() => {
@@ -433,7 +427,6 @@ fn across_midnight(before: Str, after: Str) -> Text {
 
 const due_on_the_21st = february_charge + "1\ny\n2026-03-05\n"
 const last_day_is_the_20th = "2025-11-20\n49.90\nLamp Shop\n1\nn\n"
-const refer = "4\n"
 
 test "a wait that ends at midnight brings its code back, with the questions it needs"
     with scenarios {
@@ -498,16 +491,12 @@ test "a transaction can be dated the new day once midnight has passed" with scen
 }
 
 // Runs the scene at noon UTC on 7 January 2027, when last year's number is still a habit.
-fn in_january(scene: fn()) {
+pub fn in_january(scene: fn()) {
   at_desk(() => {
     go_to("2027-01-07")
     scene()
   })
 }
-
-// The date, the amount and the merchant, for the desk in January.
-const january_charge = "2027-01-02\n49.90\nLamp Shop\n"
-const promised_for = january_charge + "1\ny\n"
 
 // Gives the answers and the statement, and finishes. The call has to bring just these queries.
 fn with_queries(answers: Str, distances: [Str]) -> Text {
@@ -592,8 +581,6 @@ test "correcting another fact brings no query" with scenarios {
   })
 }
 
-const charged_wrongly = "2027-01-07\n49.90\nLamp Shop\n2\n"
-
 // Corrects the error in the charge to "The amount isn't the one agreed".
 const to_wrong_amount = "2\n6\n3\n"
 
@@ -629,26 +616,6 @@ test "with no editor, the statement can be kept or typed again" with scenarios {
     expect interview_with(polish + "y\nNo lamp.\n" + finish).stdout
       .ends_with("Statement:\n  No lamp.\n")
   })
-}
-
-fn screen(desk: HostProcess) -> Text {
-  var pane = tui.Pane.new(80, 24, 0)
-  _ = pane.push(desk.terminal_output().bytes)
-  pane.frame(0).text()
-}
-
-// Waits for the screen to show the question, and then types the keys.
-fn reply(desk: HostProcess, question: Str, keys: Str) {
-  expect becomes_true(1s, () => screen(desk).contains(question))
-  desk.type_text(keys)
-}
-
-fn start_at_terminal() -> HostProcess {
-  desk = start_command("codes", has_piped_output: true, has_terminal: true)
-  reply(desk, "Transaction date", "2026-02-01\r")
-  reply(desk, "Amount", "49.90\r")
-  reply(desk, "Merchant", "Lamp Shop\r")
-  desk
 }
 
 test "a terminal's menus give the same report as plain lines" with scenarios {
@@ -735,33 +702,6 @@ test "drawn calls reach every ending, also after a correction and midnight" with
   })
 }
 
-const with_cases = "codes --cases cases"
-
-// The lamp never came, and the input ends there. The case is open, and ready at once.
-const cut_short_call = january_charge + "1\n"
-
-// Resumes that case, and closes it with C1.
-const call_back_for_c1 = "y\nn\ny\n" + statement + finish
-
-// The lamp was promised for 6 January, so the call is referred and its case waits until the 22nd.
-const waiting_call = promised_for + "2027-01-06\n" + statement + finish
-
-// The lamp was charged twice, which closes the case with P1.
-const duplicate_call = charged_wrongly + "1\ny\nI was charged twice.\n" + finish
-
-fn keep(input: Str) -> CommandResult { run_command(with_cases, input: input) }
-
-// The report of the same call without --cases, and with this under its interview date.
-fn report_with(input: Str, case_line: Str) -> Text {
-  interview_with(input).stdout.replace("\n\nFacts:", "\n{case_line}\n\nFacts:")
-}
-
-fn case_of(report: Str) -> Text? {
-  try report.lines().filter_map(line => line.strip_prefix("Case: ")).first()
-}
-
-fn stored(number: Int) -> Text? { scenarios.read_file("cases/{number}.case") }
-
 test "a call that's kept is as before, with its case's number in the report" with scenarios {
   in_january(() => {
     for i, input in [waiting_call, duplicate_call, january_charge + "6\n", january_charge + "2\n"] {
@@ -829,12 +769,6 @@ test "a full disk loses the case, and not the report" with scenarios {
   })
 }
 
-fn refusal(why: Str) -> CommandResult { CommandResult { exit_code: 2, stderr: "intake: {why}\n" } }
-
-fn set_mode(path: Path, mode: Int) {
-  scenarios.main_host().run_function(() => file_details.chmod(path, mode) catch e { panic("{e}") })
-}
-
 test "a folder that can't be used stops the call before any question" with scenarios {
   in_january(() => {
     expect run_command("codes --cases broken", input: waiting_call)
@@ -851,24 +785,6 @@ test "a folder that can't be used stops the call before any question" with scena
   })
 }
 
-fn listed() -> List<Text> {
-  result = run_command("{with_cases} --list")
-  expect result.exit_code == 0 and result.stderr == ""
-  result.stdout.lines().map(line => "{line}")
-}
-
-fn waits(number: Int, until: Str = "2027-01-22") -> Text {
-  "{number} waits until {until}, file by 2027-05-02: 49.90 Lamp Shop"
-}
-
-fn ready(number: Int, file_by: Str = "2027-05-02") -> Text {
-  "{number} ready, file by {file_by}: 49.90 Lamp Shop"
-}
-
-fn change_codes(from: Str, to: Str) {
-  scenarios.write_file("codes", samples.codes_text().replace(from, to))
-}
-
 test "the lamp call waits, is ready, and leaves the list after its deadline" with scenarios {
   in_january(() => {
     expect keep(waiting_call).exit_code == 0
@@ -883,8 +799,6 @@ test "the lamp call waits, is ready, and leaves the list after its deadline" wit
     expect listed() == []
   })
 }
-
-const not_contacted_call = "2026-12-20\n49.90\nLamp Shop\n1\ny\n2026-12-10\ny\nn\n"
 
 test "a case that's closed, or that waiting won't help, isn't listed" with scenarios {
   in_january(() => {
@@ -938,11 +852,6 @@ test "a merchant can't pass for a line of the list" with scenarios {
   })
 }
 
-fn cut_in_half(number: Int) {
-  whole = stored(number) else panic("that case was kept")
-  scenarios.write_file("cases/{number}.case", whole.bytes[..whole.size / 2])
-}
-
 test "a damaged case is named, the rest are listed, and its number isn't used again"
     with scenarios {
   damaged = each(1, 2)
@@ -981,36 +890,6 @@ test "a list that can't be written is an error" with scenarios {
       == "intake: the list couldn't be written: \"standard output\": it's closed\n"
   })
 }
-
-fn resume(number: Int, input: Str = "") -> CommandResult {
-  run_command("{with_cases} --resume {number}", input: input)
-}
-
-// Runs the scene on the day that `waiting_call`, which is case 1, can be tried again.
-fn with_ready_case(scene: fn()) {
-  in_january(() => {
-    _ = keep(waiting_call)
-    go_to("2027-01-22")
-    scene()
-  })
-}
-
-const still_true = "Is all of this still true? [y/n]\n"
-
-const lamp_account = """
-
-  Facts:
-    Transaction date: 2027-01-02 (20 days ago)
-    Amount: 49.90
-    Merchant: Lamp Shop
-    Complaint: It never came
-    Promised delivery: 2027-01-06 (16 days ago)
-
-  Statement:
-    It never came.
-
-
-  """
 
 test "a resumed case asks only for what's missing, and a code closes it" with scenarios {
   with_ready_case(() => {
@@ -1053,8 +932,6 @@ test "a case that's resumed too early stays open, and too late is refused" with 
     ]
   })
 }
-
-const later_promise = "n\n6\ny\n2027-01-20\n"
 
 test "after a no, a fact is corrected, and the facts are shown again" with scenarios {
   with_ready_case(() => {
@@ -1363,36 +1240,6 @@ test "a case is resumed with a terminal's menus, where Enter isn't a yes" with s
   })
 }
 
-fn purge(cutoff: Str) -> CommandResult { run_command("{with_cases} --purge {cutoff}") }
-
-fn removed(numbers: [Int]) -> CommandResult {
-  CommandResult { stdout: numbers.map(number => "Removed case {number}\n").join("") }
-}
-
-// Each file in the folder of cases, even a hidden one, and what it holds.
-fn whole_folder() -> Map<Text, Text?> {
-  names = scenarios.main_host().run_function(() => io.list_names("cases") catch e { panic("{e}") })
-  Map.of(names, name => (name, scenarios.read_file("cases/{name}")))
-}
-
-fn folder_has(words: Str) -> Bool {
-  whole_folder().any((_, contents) => contents is some(text) and text.contains(words))
-}
-
-const cafe_call = "2027-01-07\n12.00\nOak Cafe\n2\n1\ny\nBilled two times.\n" + finish
-const book_barn = "3 ready, file by 2027-05-30: 30.00 Book Barn"
-
-// Case 1 was closed on 7 January, and case 2 is `waiting_call`. Case 3 was cut short on 1 March.
-fn with_three_cases(today: Str, scene: fn()) {
-  in_january(() => {
-    expect verdict(keep(cafe_call)).starts_with("Code: P1") and keep(waiting_call).exit_code == 0
-    go_to("2027-03-01")
-    expect keep("2027-03-01\n30.00\nBook Barn\n2\n").exit_code == 1
-    go_to(today)
-    scene()
-  })
-}
-
 test "a case that was closed before the date is removed, and nothing of it is left" with scenarios {
   with_three_cases("2027-03-01", () => {
     expect listed() == [ready(2), book_barn]
@@ -1660,9 +1507,6 @@ test "a desk that's stopped as its hidden copy appears doesn't hold up a new cal
   })
 }
 
-// This is like `cut_short_call`, for a rug that was charged on 3 May.
-const cut_short_in_may = "2027-05-03\n5.00\nRug Shop\n1\n"
-
 // Runs a command that has to end within five seconds, and to say nothing of any trouble.
 fn promptly(options: Str, input: Str = "") -> Text {
   desk = start_command("{with_cases} {options}")
@@ -1671,8 +1515,6 @@ fn promptly(options: Str, input: Str = "") -> Text {
   expect desk.wait_for_exit(5s) is some(0 | 1) and not desk.stderr().contains("intake:")
   desk.stdout()
 }
-
-fn number_in(report: Str) -> Int { case_of(report)?.to_int() else panic("the case was kept") }
 
 // No command makes this many file operations.
 const last_operation = 60
@@ -1735,14 +1577,6 @@ test "wherever a desk is stuck, the others keep, close and remove other cases" w
 
 fn rename(from: Path, to: Path) {
   scenarios.main_host().run_function(() => io.rename(from, to) catch e { panic("{e}") })
-}
-
-// Keeps `cut_short_call` as case 1, and leaves its call back at the first question.
-fn start_call_back() -> HostProcess {
-  expect case_of(keep(cut_short_call).stdout) == "1"
-  desk = start_command("{with_cases} --resume 1")
-  expect becomes_true(1s, () => desk.stderr().ends_with(still_true))
-  desk
 }
 
 test "a call back whose folder was archived replaces no case, and makes no folder" with scenarios {
