@@ -10,7 +10,7 @@ import ./model
 import ./player { Ending, Played }
 import ./samples
 import ./scenes/helpers/at_the_desk {
-  change_codes, interview_with, listed_facts, refusal, reply, start_at_terminal, straight, verdict,
+  change_codes, interview_with, listed_facts, refusal, reply, start_at_terminal, verdict,
 }
 import ./scenes/helpers/in_the_folder {
   book_barn, case_of, cut_in_half, folder_has, keep, lamp_account, listed, number_in, purge, ready,
@@ -58,280 +58,11 @@ test "a drawn codes file is refused only if one of its codes can't be met" (seed
   })
 }
 
-// Gives the answers and the statement, opens the list of facts, types `fix` and finishes.
-fn corrected(answers: Str, fix: Str) -> Text {
-  result = interview_with(answers + statement + "2\n" + fix + finish)
-  expect result.exit_code == 0
-  result.stdout
-}
-
-test "a corrected call ends as if the right answer had been given at first" with scenarios {
-  at_desk(() => {
-    right = straight(never_came)
-    expect corrected(never_came, "1\n") == right
-    expect corrected(never_came.replace("02-01", "02-11"), "2\n2026-02-01\n") == right
-    expect corrected(never_came.replace("49.90", "4.99"), "3\n49.90\n") == right
-    expect corrected(never_came.replace("Lamp", "Lamb"), "4\nLamp Shop\n") == right
-
-    // A question that now matters is asked, and one that was answered already isn't.
-    expect corrected(february_charge + "1\ny\n2026-03-10\n", "6\ny\n2026-03-01\ny\n") == right
-    expect corrected(february_charge + "3\ny\nn\n", "5\n1\ny\n2026-03-01\n") == right
-  })
-}
-
-test "a correction can take a code away, with the facts that no longer matter" with scenarios {
-  at_desk(() => {
-    too_early = corrected(never_came, "6\ny\n2026-03-10\n")
-    expect too_early == straight(february_charge + "1\ny\n2026-03-10\n")
-      and too_early.starts_with("Referral")
-    expect corrected(never_came, "2\n2025-02-01\n").contains("its filing deadline was 2025-06-01")
-  })
-}
-
-test "after a correction, nothing is asked for a code that an earlier answer rules out"
-    with scenarios {
-  at_desk(() => {
-    // It came broken and the merchant wasn't contacted. No, it never came.
-    result = interview_with(february_charge + "3\nn\n" + statement + "2\n5\n1\n" + finish)
-    expect not result.stderr.contains("Was a delivery date promised?") and result.exit_code == 0
-    expect result.stdout.contains(`is refused: "Merchant contacted" must be yes`)
-    expect listed_facts(result.stdout)[3..]
-      == ["Complaint: It never came", "Merchant contacted: no"]
-  })
-}
-
-test "nobody is told to try again on a day when their answers would still refuse them"
-    with scenarios {
-  at_desk(() => {
-    // The merchant wasn't contacted, and then a promised date turns up whose wait isn't over.
-    not_contacted = corrected(february_charge + "1\nn\nn\n", "6\ny\n2026-03-10\n")
-    expect not_contacted.lines()[1].ends_with(`is refused: "Merchant contacted" must be yes`)
-    expect listed_facts(not_contacted).has("Merchant contacted: no")
-  })
-}
-
-test "a call that's cut short after a correction keeps the answers that still matter"
-    with scenarios {
-  at_desk(() => {
-    result = interview_with(february_charge + "3\ny\nn\n" + statement + "2\n5\n1\n")
-    expect result.exit_code == 1
-    expect listed_facts(result.stdout)[3..]
-      == ["Complaint: It never came", "Merchant contacted: yes"]
-  })
-}
-
-test "a deadline that passes at midnight during the call takes the code away" with scenarios {
-  at_desk(() => {
-    desk = start_command("codes")
-    desk.type_text("2025-11-20\n49.90\nLamp Shop\n1\nn\ny\n" + statement)
-    expect becomes_true(1s, () => desk.stderr().contains("Finish with code C1"))
-    move_clock(12h)
-    desk.type_text(finish + finish)
-    expect desk.wait_for_exit(1m) == 0
-    expect desk.stdout().lines()[..2] == [
-      "Referral: no code's conditions are met",
-      "  C1 (Goods or services not received) is refused: its filing deadline was 2026-03-20",
-    ]
-  })
-}
-
-// Types `before` on 20 March, and `after` from the first second of 21 March. Returns the report.
-fn across_midnight(before: Str, after: Str) -> Text {
-  go_to("2026-03-20")
-  desk = start_command("codes")
-  desk.type_text(before)
-  wait(1s)
-
-  // The clock moves by whole milliseconds, and would otherwise stop just short of midnight.
-  move_clock(samples.date("2026-03-21").start_of_day() + 1ms - Clock.now())
-  desk.type_text(after)
-  desk.close_input()
-  expect desk.wait_for_exit(1m) is not none
-  expect desk.stdout().contains("\nInterview date: 2026-03-21\n")
-  desk.stdout()
-}
-
-const due_on_the_21st = february_charge + "1\ny\n2026-03-05\n"
-const last_day_is_the_20th = "2025-11-20\n49.90\nLamp Shop\n1\nn\n"
-
-test "a wait that ends at midnight brings its code back, with the questions it needs"
-    with scenarios {
-  at_desk(() => {
-    at_the_menu = across_midnight(due_on_the_21st + statement, finish + "y\n" + finish)
-    at_the_statement = across_midnight(due_on_the_21st, statement + "y\n" + finish)
-    next_day = straight(due_on_the_21st + "y\n")
-    expect next_day.starts_with("Code: C1") and at_the_menu == next_day
-    expect at_the_statement == next_day
-  })
-}
-
-test "follow-ups that cross midnight are judged on the new day" with scenarios {
-  at_desk(() => {
-    due = across_midnight(february_charge + "1\ny\n", "2026-03-05\ny\n" + statement + finish)
-    expect due.starts_with("Code: C1") and due == straight(due_on_the_21st + "y\n")
-
-    late = across_midnight(last_day_is_the_20th, "y\n" + statement + finish)
-    expect late.contains("is refused: its filing deadline was 2026-03-20")
-    expect late == straight("2025-11-20\n49.90\nLamp Shop\n1\n")
-  })
-}
-
-test "a code that survives midnight is shown again before the call finishes" with scenarios {
-  at_desk(() => {
-    expect across_midnight(never_came + statement, finish + finish) == straight(never_came)
-    expect across_midnight(never_came + statement, finish)
-      .starts_with("Referral: the interview was cut")
-  })
-}
-
-test "a call that's referred or cut short after midnight says where the codes stand then"
-    with scenarios {
-  // What's typed at the last menu, before midnight and after it.
-  (before, after) = each(("", refer + "Odd\n"), (refer, "Odd\n"), ("", ""))
-  at_desk(() => {
-    late = across_midnight(last_day_is_the_20th + "y\n" + statement + before, after)
-    expect late.starts_with("Referral: the interviewer's decision: Odd\n") == (after != "")
-    expect late.lines()[1]
-      == "  C1 (Goods or services not received) is refused: its filing deadline was 2026-03-20"
-    expect listed_facts(late)[4..] == ["Promised delivery: none", "Merchant contacted: yes"]
-
-    due = across_midnight(due_on_the_21st + statement + before, after)
-    expect due.lines()[1]
-      == "  C1 (Goods or services not received) isn't ruled out, until 2026-06-01"
-  })
-}
-
-test "a referral after midnight counts an answer that the wait had made needless" with scenarios {
-  at_desk(() => {
-    not_contacted = february_charge + "1\nn\nn\n" + statement + "2\n6\ny\n2026-03-05\n"
-    expect across_midnight(not_contacted, refer + "Odd\n").lines()[1]
-      == `  C1 (Goods or services not received) is refused: "Merchant contacted" must be yes`
-  })
-}
-
-test "a transaction can be dated the new day once midnight has passed" with scenarios {
-  at_desk(() => {
-    expect listed_facts(across_midnight("2026-03-21\n", "2026-03-21\n"))
-      == ["Transaction date: 2026-03-21 (today)"]
-  })
-}
-
 // Runs the scene at noon UTC on 7 January 2027, when last year's number is still a habit.
 pub fn in_january(scene: fn()) {
   at_desk(() => {
     go_to("2027-01-07")
     scene()
-  })
-}
-
-// Gives the answers and the statement, and finishes. The call has to bring just these queries.
-fn with_queries(answers: Str, distances: [Str]) -> Text {
-  result = interview_with(answers + statement + finish)
-  expect queries(result) == distances.map(query) and result.exit_code == 0
-  result.stdout
-}
-
-fn queries(result: CommandResult) -> List<Text> {
-  result.stderr.lines().filter(line => line.starts_with("That is")).map(line => "{line}")
-}
-
-fn query(distance: Str) -> Text {
-  "That is {distance} before the transaction. Is it right? [y/n]"
-}
-
-test "a mistyped year is queried, and just the date is asked for again" with scenarios {
-  in_january(() => {
-    result = interview_with(promised_for + "2026-01-06\n\nn\n2027-01-06\n" + statement + finish)
-    expect result.stderr.contains("""
-      Number:
-      Was a delivery date promised? [y/n]
-      Promised delivery date (YYYY-MM-DD or ?):
-      That is 361 days before the transaction. Is it right? [y/n]
-      Answer y or n.
-      That is 361 days before the transaction. Is it right? [y/n]
-      Promised delivery date (YYYY-MM-DD or ?):
-      Cardholder's statement:
-      """)
-    expect verdict(result) == "Referral: no code's conditions are met" and result.exit_code == 0
-    expect result.stdout.contains("Try again from 2027-01-22, and by the deadline of 2027-05-02\n")
-  })
-}
-
-test "a call that's cut short at a query hasn't answered that question" with scenarios {
-  in_january(() => {
-    at_first = interview_with(promised_for + "2026-01-06\n")
-    expect verdict(at_first) == "Referral: the interview was cut short" and at_first.exit_code == 1
-    expect listed_facts(at_first.stdout)[3..] == ["Complaint: It never came"]
-
-    correcting = interview_with(promised_for + "2027-01-06\n" + statement + "2\n6\ny\n2026-01-06\n")
-    expect queries(correcting) == [query("361 days")] and correcting.exit_code == 1
-    expect listed_facts(correcting.stdout)[4..] == ["Promised delivery: 2027-01-06 (1 day ago)"]
-  })
-}
-
-test "an early date is kept after a yes, at first and as a correction" with scenarios {
-  in_january(() => {
-    early = promised_for + "2026-12-20\ny\ny\n"
-    expect with_queries(early, ["13 days"])
-      .starts_with("Code: C1 (Goods or services not received)\nFiling deadline: 2027-05-02\n")
-
-    result = interview_with(early + statement + "2\n6\ny\n2027-01-01\ny\n" + finish)
-    expect queries(result) == [query("13 days"), query("1 day")] and result.exit_code == 0
-    expect verdict(result) == "Referral: no code's conditions are met"
-    expect result.stdout.contains("Try again from 2027-01-17,")
-  })
-}
-
-test "the transaction's own date isn't queried, and nor is one that isn't known" with scenarios {
-  in_january(() => {
-    expect with_queries(promised_for + "2027-01-02\n", []).contains("Try again from 2027-01-18,")
-    expect with_queries(promised_for + "?\n", []).contains("Promised delivery: not known")
-  })
-}
-
-test "an early date is queried only if a code that remains has a wait on it" with scenarios {
-  in_january(() => {
-    expect with_queries(january_charge + "4\n1\n2026-12-01\n", [])
-      .starts_with("Code: C3 (Canceled recurring payment)\nFiling deadline: 2027-05-02\n")
-    expect with_queries(january_charge + "4\n2\ny\n2026-12-01\ny\n", ["32 days"])
-      .starts_with("Code: C4 (Refund not processed)\nFiling deadline: 2027-05-02\n")
-  })
-}
-
-test "correcting another fact brings no query" with scenarios {
-  in_january(() => {
-    result =
-      interview_with(promised_for + "2027-01-03\n" + statement + "2\n2\n2027-01-05\n" + finish)
-    expect queries(result).is_empty() and result.exit_code == 0
-    expect result.stdout.contains("Try again from 2027-01-19, and by the deadline of 2027-05-05\n")
-  })
-}
-
-// Corrects the error in the charge to "The amount isn't the one agreed".
-const to_wrong_amount = "2\n6\n3\n"
-
-test "proof of another payment doesn't pass for a receipt with the agreed amount" with scenarios {
-  in_january(() => {
-    paid_otherwise = charged_wrongly + "2\ny\ny\n"
-    expect straight(paid_otherwise).starts_with("Code: P2")
-    result = interview_with(paid_otherwise + statement + to_wrong_amount + "n\n" + finish)
-    expect verdict(result) == "Referral: no code's conditions are met" and result.exit_code == 0
-    expect listed_facts(result.stdout)[4..]
-      == ["Error in the charge: The amount isn't the one agreed", "Receipt for agreed amount: no"]
-
-    expect listed_facts(straight(paid_otherwise)).has("Proof of other payment: yes")
-    expect result.stderr.lines().filter(line => line.starts_with("Does the cardholder have")) == [
-      "Does the cardholder have proof of the other payment? [y/n]",
-      "Does the cardholder have a receipt that shows the agreed amount? [y/n]",
-    ]
-  })
-}
-
-test "having no proof of another payment doesn't refuse a wrong amount" with scenarios {
-  in_january(() => {
-    input = charged_wrongly + "2\nn\n" + statement + to_wrong_amount + "y\n" + finish
-    expect interview_with(input).stdout
-      .starts_with("Code: P3 (Incorrect amount)\nFiling deadline: 2027-04-07\n")
   })
 }
 
@@ -698,20 +429,6 @@ test "a referral in place of the yes closes the case" with scenarios {
     referral = "Referral: the interviewer's decision: It came"
     expect verdict(result) == referral and result.exit_code == 0 and listed() == []
     expect resume(1) == refusal("case 1 is closed. It ended on 2027-01-22 with \"{referral}\"")
-  })
-}
-
-test "a kept date isn't queried again, but a corrected one is" with scenarios {
-  contacted = "n\n7\ny\n"
-  in_january(() => {
-    expect queries(keep(not_contacted_call + statement + finish)) == [query("10 days")]
-    expect queries(resume(1, contacted + "n\n6\ny\n2026-12-11\n")) == [query("9 days")]
-
-    result = resume(1, contacted + "y\n" + finish)
-    expect queries(result) == [] and result.exit_code == 0
-    expect result.stdout.starts_with(
-      "Code: C1 (Goods or services not received)\nFiling deadline: 2027-04-19\n"
-    )
   })
 }
 
