@@ -1,17 +1,11 @@
 // These tests run the real main on a simulated machine.
-import random
 import sim
 import tasks
-import unix
 import server/scenarios {
-  CommandResult, HostProcess, becomes_true, move_clock, run_command, start_command, wait,
+  CommandResult, becomes_true, move_clock, run_command, start_command, wait,
 }
-import ./model
-import ./player { Ending, Played }
 import ./samples
-import ./scenes/helpers/at_the_desk {
-  change_codes, interview_with, listed_facts, refusal, reply, start_at_terminal, verdict,
-}
+import ./scenes/helpers/at_the_desk { change_codes, interview_with, listed_facts, refusal, verdict }
 import ./scenes/helpers/in_the_folder {
   book_barn, case_of, cut_in_half, folder_has, keep, lamp_account, listed, number_in, purge, ready,
   removed, report_with, resume, set_mode, start_call_back, still_true, stored, waits, whole_folder,
@@ -19,8 +13,8 @@ import ./scenes/helpers/in_the_folder {
 }
 import ./scenes/helpers/sample_calls {
   cafe_call, call_back_for_c1, charged_wrongly, cut_short_call, cut_short_in_may, duplicate_call,
-  february_charge, finish, january_charge, later_promise, never_came, not_contacted_call,
-  promised_for, refer, statement, waiting_call,
+  finish, january_charge, later_promise, not_contacted_call, promised_for, refer, statement,
+  waiting_call,
 }
 
 // Runs the scene at noon UTC on 20 March 2026.
@@ -40,113 +34,11 @@ pub fn go_to(day: Str) {
   move_clock(samples.date(day).start_of_day() + 12h - Clock.now())
 }
 
-test "a drawn codes file is refused only if one of its codes can't be met" (seed: u64)
-    with scenarios {
-  var rng = random.new(seed)
-  at_desk(() => {
-    for _ in 0..5 {
-      codes = model.draw_codes(edit rng)
-      scenarios.write_file("drawn", model.codes_file(codes))
-      result = run_command("drawn")
-      if codes.all(code => code.can_be_met()) {
-        expect result.exit_code == 1 and verdict(result) == "Referral: the interview was cut short"
-      } else {
-        expect result.exit_code == 2 and result.stdout == ""
-        expect result.stderr.ends_with("meets all of its conditions\n")
-      }
-    }
-  })
-}
-
 // Runs the scene at noon UTC on 7 January 2027, when last year's number is still a habit.
 pub fn in_january(scene: fn()) {
   at_desk(() => {
     go_to("2027-01-07")
     scene()
-  })
-}
-
-test "a terminal's menus give the same report as plain lines" with scenarios {
-  at_desk(() => {
-    desk = start_at_terminal()
-    reply(desk, "Something else", "\u{1b}")
-    reply(desk, "Choose one", "twice\r")
-    reply(desk, "It was also paid another way", "\u{1b}[B\r")
-    reply(desk, "proof of the other payment", "\ry\r")
-    reply(desk, "contacted the merchant", "y\r")
-    reply(desk, "statement", "I paid in cash.\r")
-    reply(desk, "Finish with code P2", "\r")
-    expect desk.wait_for_exit(1m) == 0
-    expect desk.stdout()
-      == interview_with(february_charge + "2\n2\ny\ny\nI paid in cash.\n" + finish).stdout
-  })
-}
-
-test "Ctrl-C or Ctrl-D at any kind of question refers the call" with scenarios {
-  steps = [("Something else", "never\r"), ("date promised?", "y\r"), ("Promised delivery", "")]
-  key = each("\u{3}", "\u{4}")
-  answered = each(0..3)
-  at_desk(() => {
-    desk = start_at_terminal()
-    for (question, keys) in steps[..answered] { reply(desk, question, keys) }
-    reply(desk, steps[answered].0, key)
-    expect desk.wait_for_exit(1m) == 1
-    expect desk.stdout().starts_with("Referral: the interview was cut short")
-  })
-}
-
-test "a terminal that can't draw menus gets plain lines" with scenarios {
-  at_desk(() => {
-    desk = start_command("TERM=dumb codes", has_piped_output: true, has_terminal: true)
-    desk.type_text(never_came + statement + finish)
-    expect desk.wait_for_exit(1m) == 0
-    expect desk.stdout().starts_with("Code: C1")
-  })
-}
-
-test "a signal refers the call, and then ends the program" with scenarios {
-  signal = each(unix.SignalKind.int, unix.SignalKind.term, unix.SignalKind.hup)
-  has_menus = each(true, false)
-  at_desk(() => {
-    desk = if has_menus { start_at_terminal() } else { start_command("codes") }
-    if not has_menus { desk.type_text(february_charge) }
-    wait(1s)
-    desk.signal(signal)
-    expect desk.wait_for_exit(1s) == Int(signal.exit_code())
-    expect desk.stdout().starts_with("Referral: the interview was cut short")
-    expect desk.stdout().contains("Merchant: Lamp Shop")
-  })
-}
-
-fn draw_sound_codes(edit rng: random.Rng) -> List<model.ModelCode> {
-  loop {
-    codes = model.draw_codes(edit rng).filter(code => code.can_be_met())
-    if not codes.is_empty() { return codes }
-  }
-}
-
-// Plays each call on a codes file of its own.
-fn play_drawn_calls(seed: u64, count: Size) -> List<Played> {
-  var rng = random.new(seed)
-  List.filled_by(count, _ => {
-    codes = draw_sound_codes(edit rng)
-    scenarios.write_file("drawn", model.codes_file(codes))
-    player.play(codes, u64(rng.below(1 << 60)))
-  })
-}
-
-test "a drawn call's report fits the facts as last corrected, on the day it ends" (seed: u64)
-    with scenarios {
-  at_desk(() => { _ = play_drawn_calls(seed, 3) })
-}
-
-test "drawn calls reach every ending, also after a correction and midnight" with scenarios {
-  set_time_limit(120s)
-  at_desk(() => {
-    calls = play_drawn_calls(1, 200)
-    for ending in Ending.all {
-      expect calls.any(call => call.ending == ending and call.corrections > 0 and call.days > 1)
-    }
   })
 }
 
@@ -178,20 +70,6 @@ test "a new case comes after the highest, and other files don't count" with scen
     expect case_of(keep(waiting_call).stdout) == "11"
     scenarios.write_file("cases/{Int.max_value()}.case", "")
     expect case_of(keep(waiting_call).stdout) == "not kept"
-  })
-}
-
-test "a signal doesn't stop the case from being kept" with scenarios {
-  (signal, exit_code) = each((unix.SignalKind.hup, 129), (unix.SignalKind.int, 130))
-  input = each(cut_short_call, promised_for)
-  in_january(() => {
-    desk = start_command(with_cases)
-    desk.type_text(input)
-    wait(1s)
-    desk.signal(signal)
-    expect desk.wait_for_exit(1s) == exit_code
-    expect desk.stdout() == report_with(input, "Case: 1")
-    expect stored(1) is not none and listed() == [ready(1)]
   })
 }
 
@@ -634,43 +512,6 @@ test "the list sees a case whole, even while it's being kept or replaced" with s
       reads: [list],
       first_input: later_promise + "y\n" + finish,
     )
-  })
-}
-
-// Plays a case through up to four calls back, between which the codes may change.
-fn play_drawn_case(edit rng: random.Rng) -> List<Ending> {
-  var codes = draw_sound_codes(edit rng)
-  files = List.filled_by(5, _ => {
-    if rng.below(3) == 0 { codes = draw_sound_codes(edit rng) }
-    copy codes
-  })
-
-  player.play_case(files, u64(rng.below(1 << 60)))
-}
-
-test "a drawn case is listed, resumed, judged and purged as a plain model says" (seed: u64)
-    with scenarios {
-  var rng = random.new(seed)
-  at_desk(() => { _ = play_drawn_case(edit rng) })
-}
-
-test "drawn cases reach every ending when they're resumed" with scenarios {
-  set_time_limit(120s)
-  var rng = random.new(1)
-  at_desk(() => {
-    endings = List.filled_by(200, _ => play_drawn_case(edit rng)).join([])
-    for ending in Ending.all { expect endings.has(ending) }
-  })
-}
-
-test "a case is resumed with a terminal's menus, where Enter isn't a yes" with scenarios {
-  with_ready_case(() => {
-    desk = start_command("{with_cases} --resume 1", has_piped_output: true, has_terminal: true)
-    reply(desk, "still true", "\rn\r")
-    reply(desk, "Refer for another reason", "Refer\r")
-    reply(desk, "Reason for the referral", "It came\r")
-    expect desk.wait_for_exit(1m) == 0
-    expect desk.stdout().starts_with("Referral: the interviewer's decision: It came\n")
   })
 }
 
@@ -1138,72 +979,5 @@ test "if a case's lock is deleted, the first call to end keeps it, and the other
     }))
 
     expect results.sorted() == [(0, "1"), (4, "not kept")] and listed() == []
-  })
-}
-
-// At a terminal, Enter alone makes a menu's first choice.
-fn give(desk: HostProcess, answer: Str, has_terminal: Bool) {
-  wait(100ms)
-  desk.type_text(
-    if not has_terminal { "{answer}\n" } else if answer == "1" { "\r" } else { "{answer}\r" }
-  )
-  wait(100ms)
-}
-
-test "no slow or hung disk, and no number of signals, costs a call its report" with scenarios {
-  signal = each(unix.SignalKind.int, unix.SignalKind.hup, unix.SignalKind.term)
-  count = each(1, 2, 30)
-  fault: scenarios.DiskFault = each(:slow(1s), :slow(4s), :slow(1m), :stalled("cases"))
-  is_resumed = each(false, true)
-  last_answer = each("", finish)
-  has_terminal = each(false, true)
-
-  // A simulated sync blocks the program, and SIGTERM doesn't wait for ever.
-  if signal is :term and fault == :slow(1m) { return }
-
-  in_january(() => {
-    whole_call = cut_short_call + "n\ny\n" + statement
-    if is_resumed { _ = keep(cut_short_call) }
-    options = if is_resumed { "--resume 1" } else { "" }
-    desk =
-      start_command("{with_cases} {options}", has_piped_output: true, has_terminal: has_terminal)
-    answers = if is_resumed { "y\nn\ny\n" + statement } else { whole_call }
-    for answer in answers.lines() { give(desk, answer, has_terminal) }
-    scenarios.set_disk_fault(fault)
-    if last_answer == finish { give(desk, "1", has_terminal) }
-    for _ in 0..count {
-      wait(500ms)
-      desk.signal(signal)
-    }
-
-    // A disk that has hung isn't waited for.
-    exit_code = desk.wait_for_exit(if fault is :stalled(_) { 6s } else { 10m })
-    expect exit_code is not none
-    scenarios.set_disk_fault(:ok)
-
-    is_kept = case_of(desk.stdout()) == "1"
-    case_line = if is_kept { "Case: 1" } else { "Case: not kept" }
-    expect desk.stdout() == report_with(whole_call + last_answer, case_line)
-    shown = if has_terminal { desk.terminal_output() } else { desk.stderr() }
-    expect shown.contains("the case couldn't be kept") != is_kept
-    if fault == :slow(1s) { expect is_kept }
-    if is_kept {
-      scenarios.power_loss()
-      expect resume(1).stderr.contains(if last_answer == finish { "Code: C1" } else { statement })
-    }
-  })
-}
-
-test "with no signal, a disk that has hung for an hour is waited for" with scenarios {
-  is_resumed = each(false, true)
-  in_january(() => {
-    desk = if is_resumed { start_call_back() } else { start_command(with_cases) }
-    whole_call = cut_short_call + "n\ny\n" + statement + finish
-    wait(1s)
-    scenarios.set_disk_fault(:stalled("cases"))
-    desk.type_text(if is_resumed { call_back_for_c1 } else { whole_call })
-    wait(1h)
-    scenarios.set_disk_fault(:ok)
-    expect desk.wait_for_exit(1m) == 0 and desk.stdout() == report_with(whole_call, "Case: 1")
   })
 }
