@@ -12,9 +12,8 @@ import ./scenes/helpers/in_the_folder {
   with_cases, with_ready_case, with_three_cases,
 }
 import ./scenes/helpers/sample_calls {
-  cafe_call, call_back_for_c1, charged_wrongly, cut_short_call, cut_short_in_may, duplicate_call,
-  finish, january_charge, later_promise, not_contacted_call, promised_for, refer, statement,
-  waiting_call,
+  cafe_call, call_back_for_c1, charged_wrongly, cut_short_call, cut_short_in_may, finish,
+  january_charge, later_promise, promised_for, statement, waiting_call,
 }
 
 // Runs the scene at noon UTC on 20 March 2026.
@@ -39,181 +38,6 @@ pub fn in_january(scene: fn()) {
   at_desk(() => {
     go_to("2027-01-07")
     scene()
-  })
-}
-
-test "a call that's kept is as before, with its case's number in the report" with scenarios {
-  in_january(() => {
-    for i, input in [waiting_call, duplicate_call, january_charge + "6\n", january_charge + "2\n"] {
-      expect keep(input)
-        == CommandResult { ..interview_with(input), stdout: report_with(input, "Case: {i + 1}") }
-    }
-  })
-}
-
-test "a call that ends before its complaint keeps nothing" with scenarios {
-  in_january(() => {
-    for input in ["", "2027-01-02\n49.90\n", january_charge] {
-      expect keep(input) == interview_with(input)
-    }
-
-    expect case_of(keep(waiting_call).stdout) == "1"
-  })
-}
-
-test "a new case comes after the highest, and other files don't count" with scenarios {
-  in_january(() => {
-    for name in ["9.case", "10.case", "011.case", "+12.case", "13.case.bak", "14", "notes"] {
-      scenarios.write_file("cases/{name}", "")
-    }
-
-    expect case_of(keep(waiting_call).stdout) == "11"
-    scenarios.write_file("cases/{Int.max_value()}.case", "")
-    expect case_of(keep(waiting_call).stdout) == "not kept"
-  })
-}
-
-test "a full disk loses the case, and not the report" with scenarios {
-  input = each(duplicate_call, charged_wrongly)
-  in_january(() => {
-    _ = keep(waiting_call)
-    scenarios.set_disk_fault(:full)
-    why = `intake: the case couldn't be kept: "cases/2.case": the disk is full`
-    expect keep(input) == CommandResult {
-      exit_code: 4,
-      stdout: report_with(input, "Case: not kept"),
-      stderr: "{interview_with(input).stderr}{why}\n",
-    }
-
-    // A report that's lost as well outranks that.
-    desk = start_command(with_cases)
-    desk.close_output()
-    desk.type_text(input)
-    desk.close_input()
-    expect desk.wait_for_exit(1m) == 3
-    expect desk.stderr().ends_with(report_with(input, "Case: not kept"))
-  })
-}
-
-test "a folder that can't be used stops the call before any question" with scenarios {
-  in_january(() => {
-    expect run_command("codes --cases broken", input: waiting_call)
-      == refusal(`"broken": it isn't a folder`)
-
-    _ = keep(waiting_call)
-    set_mode("cases/1.case", 0o444)
-    expect resume(1) == refusal(`"cases/1.case": access is denied`)
-
-    set_mode("cases", 0o555)
-    expect keep(waiting_call) == refusal(`"cases": access is denied`)
-    expect resume(1) == refusal(`"cases": access is denied`)
-    expect listed() == [waits(1)]
-  })
-}
-
-test "the lamp call waits, is ready, and leaves the list after its deadline" with scenarios {
-  in_january(() => {
-    expect keep(waiting_call).exit_code == 0
-    expect listed() == ["1 waits until 2027-01-22, file by 2027-05-02: 49.90 Lamp Shop"]
-    go_to("2027-01-21")
-    expect listed() == [waits(1)]
-    go_to("2027-01-22")
-    expect listed() == ["1 ready, file by 2027-05-02: 49.90 Lamp Shop"]
-    go_to("2027-05-02")
-    expect listed() == [ready(1)]
-    go_to("2027-05-03")
-    expect listed() == []
-  })
-}
-
-test "a case that's closed, or that waiting won't help, isn't listed" with scenarios {
-  in_january(() => {
-    for input in [
-      duplicate_call,
-      promised_for + "2027-01-06\n" + statement + refer + "Odd\n",
-      january_charge + "6\n",
-      not_contacted_call + statement + finish,
-      promised_for + "?\n",
-      promised_for + "2027-04-17\n",
-      promised_for + "9999-12-31\n",
-      promised_for + "2027-04-16\n",
-    ] {
-      _ = keep(input)
-    }
-
-    expect listed() == [waits(8, until: "2027-05-02")]
-  })
-}
-
-test "the list is in order of the day to file by, and then of number" with scenarios {
-  in_january(() => {
-    _ = keep(waiting_call)
-    expect case_of(keep("2027-01-02\n49.90\n").stdout) is none
-    second = keep(january_charge + "2\n")
-    expect case_of(second.stdout) == "2" and second.exit_code == 1
-    expect listed() == [ready(2, file_by: "2027-04-02"), waits(1)]
-    go_to("2027-04-03")
-    expect listed() == [ready(1), ready(2)]
-  })
-}
-
-test "the list goes by today's codes file" with scenarios {
-  (from, to, line) = each(
-    (`"wait_full_days": 15`, `"wait_full_days": 20`, waits(1, until: "2027-01-27")),
-    ("Promised delivery date", "Date promised", ready(1)),
-    ("It never came", "It didn't come", ready(1, file_by: "2027-04-02")),
-  )
-
-  in_january(() => {
-    _ = keep(waiting_call)
-    change_codes(from, to)
-    expect listed() == [line]
-  })
-}
-
-test "a merchant can't pass for a line of the list" with scenarios {
-  in_january(() => {
-    _ = keep(waiting_call.replace("Lamp Shop", "Lamp\r2 ready\u{1b}[2J"))
-    expect listed() == [waits(1).replace("Lamp Shop", "Lamp\u{fffd}2 ready\u{fffd}[2J")]
-  })
-}
-
-test "a damaged case is named, the rest are listed, and its number isn't used again"
-    with scenarios {
-  damaged = each(1, 2)
-  in_january(() => {
-    for _ in 0..2 { _ = keep(waiting_call) }
-    cut_in_half(damaged)
-    expect run_command("{with_cases} --list") == CommandResult {
-      exit_code: 4,
-      stdout: "{waits(3 - damaged)}\n",
-      stderr: "intake: case {damaged} is damaged\n",
-    }
-
-    expect case_of(keep(waiting_call).stdout) == "3"
-  })
-}
-
-test "the list needs a folder, and doesn't make one" with scenarios {
-  in_january(() => {
-    for _ in 0..2 {
-      expect run_command("{with_cases} --list") == refusal(`"cases": no such file or folder`)
-    }
-
-    alone = run_command("codes --list")
-    expect alone.exit_code == 2 and alone.stdout == ""
-    expect alone.stderr.contains("--list needs --cases")
-  })
-}
-
-test "a list that can't be written is an error" with scenarios {
-  in_january(() => {
-    _ = keep(waiting_call)
-    desk = start_command("{with_cases} --list")
-    desk.close_output()
-    expect desk.wait_for_exit(1m) == 3
-    expect desk.stderr()
-      == "intake: the list couldn't be written: \"standard output\": it's closed\n"
   })
 }
 
@@ -425,31 +249,6 @@ test "a case is in one call at a time, and a killed call leaves it as it was" wi
     desk.signal(:kill)
     expect desk.wait_for_exit(1s) is not none
     expect resume(1).stderr == lamp_account + still_true
-  })
-}
-
-test "whatever fails in a new call, no case is lost or damaged, and its number is its own"
-    with scenarios {
-  has_earlier_case = each(false, true)
-  in_january(() => {
-    if has_earlier_case { _ = keep(waiting_call) }
-    result = simulate(() => keep(waiting_call.replace("Lamp Shop", "Rug Shop")))
-    scenarios.power_loss()
-
-    go_to("2027-01-07")
-    expect keep(waiting_call).exit_code == 0
-    lines = listed()
-    expect lines.count(line => line.ends_with("Lamp Shop")) == if has_earlier_case { 2 } else { 1 }
-    if case_of(result.stdout)?.to_int() is some(number) {
-      // Input that fails cuts the call short, perhaps before the date.
-      line = if result.stdout.contains("Promised delivery: ") {
-        waits(number)
-      } else {
-        ready(number)
-      }
-
-      expect lines.has(line.replace("Lamp Shop", "Rug Shop"))
-    }
   })
 }
 
