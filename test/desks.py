@@ -1,29 +1,19 @@
 #!/usr/bin/env python3
 # Real desks share one folder: twenty calls at once, and a call that's killed while it has a case.
 import concurrent.futures
-import datetime
 import os
 import signal
 import subprocess
 
-codes = os.path.join(os.path.dirname(__file__), "..", "codes.json")
-command = [os.environ["PROGRAM"], codes, "--cases", "desk/cases"]
+from helpers import Cases, case_number, day
 
-
-def day(offset):
-    return datetime.date.today() + datetime.timedelta(offset)
-
-
-def run(*options, typed=""):
-    return subprocess.run(
-        command + list(options), input=typed, capture_output=True, text=True, timeout=60,
-    )
+cases = Cases("desk/cases")
 
 
 def lamp_call(_):
-    call = run(typed=f"{day(-5)}\n49.90\nLamp Shop\n1\ny\n{day(-1)}\nIt never came.\n1\n")
+    call = cases.run(typed=f"{day(-5)}\n49.90\nLamp Shop\n1\ny\n{day(-1)}\nIt never came.\n1\n")
     assert call.returncode == 0, call.stderr
-    return int(call.stdout.split("\nCase: ")[1].split()[0])
+    return case_number(call.stdout)
 
 
 with concurrent.futures.ThreadPoolExecutor(20) as pool:
@@ -33,8 +23,8 @@ waiting = "".join(
     f"{number} waits until {day(15)}, file by {day(115)}: 49.90 Lamp Shop\n"
     for number in range(1, 21)
 )
-assert run("--list").stdout == waiting
-before = run("--resume", "1")
+assert cases.run("--list").stdout == waiting
+before = cases.run("--resume", "1")
 assert before.returncode == 1
 
 # The first is killed at its first question. The second is killed after a correction and the yes,
@@ -44,7 +34,7 @@ for typed, last_line in [
     ("n\n3\n5.00\ny\n3\n", "editing\n"),
 ]:
     desk = subprocess.Popen(
-        command + ["--resume", "1"], text=True, start_new_session=True,
+        cases.command + ["--resume", "1"], text=True, start_new_session=True,
         env={**os.environ, "VISUAL": "echo editing; sleep 20; true", "TMPDIR": os.getcwd()},
         stdin=subprocess.PIPE, stdout=subprocess.DEVNULL, stderr=subprocess.PIPE,
     )
@@ -54,15 +44,15 @@ for typed, last_line in [
         desk.stdin.flush()
         assert last_line in desk.stderr
 
-        second = run("--resume", "1")
+        second = cases.run("--resume", "1")
         assert (second.returncode, second.stdout) == (2, "")
         assert second.stderr == "intake: case 1 is in another call right now\n"
-        assert run("--resume", "2", typed="y\n1\n").returncode == 0
-        assert run("--list").stdout == waiting
+        assert cases.run("--resume", "2", typed="y\n1\n").returncode == 0
+        assert cases.run("--list").stdout == waiting
 
         desk.kill()
         desk.wait(60)
-        after = run("--resume", "1")
+        after = cases.run("--resume", "1")
         assert (after.stdout, after.stderr) == (before.stdout, before.stderr)
     finally:
         try:

@@ -1,20 +1,19 @@
 #!/usr/bin/env python3
 # Whatever bytes the editor saves, the statement is exactly what they say in UTF-8. If they aren't
 # UTF-8 text, it's as it was, and the interviewer is told so and shown what can be read.
-import datetime
 import itertools
 import os
 import pathlib
 import subprocess
 
-codes = os.path.join(os.path.dirname(__file__), "..", "codes.json")
+from helpers import program, sample_codes, today
 
 
 def polish(statement, saved, editor="cp saved"):
     pathlib.Path("saved").write_bytes(saved)
-    answers = [str(datetime.date.today()), "49.90", "Lamp Shop", "1", "n", "y", statement, "3", "1"]
+    answers = [str(today), "49.90", "Lamp Shop", "1", "n", "y", statement, "3", "1"]
     done = subprocess.run(
-        [os.environ["PROGRAM"], codes], env=os.environ | {"VISUAL": editor, "TMPDIR": "."},
+        [program, sample_codes], env=os.environ | {"VISUAL": editor, "TMPDIR": "."},
         input="\n".join(answers), capture_output=True, encoding="utf-8", check=True, timeout=60,
     )
 

@@ -1,7 +1,6 @@
 #!/usr/bin/env python3
 # Standard output is the report and nothing else, whatever the editor prints and however it ends,
 # with or without a terminal. What the editor prints is shown to the interviewer.
-import datetime
 import fcntl
 import itertools
 import os
@@ -9,7 +8,8 @@ import select
 import subprocess
 import termios
 
-codes = os.path.join(os.path.dirname(__file__), "..", "codes.json")
+from helpers import program, sample_codes, today
+
 environment = {name: os.environ[name] for name in ["PATH", "TZ"] if name in os.environ}
 environment["TMPDIR"] = os.getcwd()
 
@@ -17,9 +17,9 @@ environment["TMPDIR"] = os.getcwd()
 # Returns the report, and all that the interviewer saw.
 def call(last_answers, settings, has_terminal):
     screen, terminal = os.openpty()
-    answers = [str(datetime.date.today()), "49.90", "Lamp Shop", "1", "n", "y"] + last_answers
+    answers = [str(today), "49.90", "Lamp Shop", "1", "n", "y"] + last_answers
     done = subprocess.run(
-        [os.environ["PROGRAM"], codes], env=environment | settings, start_new_session=True,
+        [program, sample_codes], env=environment | settings, start_new_session=True,
         preexec_fn=lambda: has_terminal and fcntl.ioctl(terminal, termios.TIOCSCTTY, 0),
         input="\n".join(answers), capture_output=True, text=True, check=True, timeout=60,
     )

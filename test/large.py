@@ -1,11 +1,11 @@
 #!/usr/bin/env python3
 # Runs a call far larger than any real one: 1,000 codes for one complaint, of which only the last
 # qualifies, after 1,000 questions, and with a statement of 100 KB.
-import datetime
 import json
-import os
 import shutil
 import subprocess
+
+from helpers import Cases, day, program, today
 
 count = 1000
 with open("codes.json", "w") as file:
@@ -27,34 +27,26 @@ with open("codes.json", "w") as file:
         ],
     }, file)
 
-today = datetime.date.today()
 statement = "x" * 100_000
 answers = [str(today), "5", "Shop", "1"] + ["n"] * (count - 1) + ["y", statement, "1"]
 report = subprocess.run(
-    [os.environ["PROGRAM"], "codes.json"],
+    [program, "codes.json"],
     input="\n".join(answers), capture_output=True, text=True, check=True, timeout=60,
 ).stdout.splitlines()
 
-deadline = today + datetime.timedelta(36500)
+deadline = day(36500)
 assert report[:2] == [f"Code: K{count - 1} (Large)", f"Filing deadline: {deadline}"], report[:2]
 assert sum(line.startswith("  Is ") for line in report) == count
 assert report[-1] == "  " + statement
 
-
-def with_cases(*options, typed=""):
-    return subprocess.run(
-        [os.environ["PROGRAM"], "codes.json", "--cases", "cases", *options],
-        input=typed, capture_output=True, text=True, timeout=60,
-    )
-
-
 # The same call is cut short at its last menu, listed among 200 like it, and resumed.
-assert with_cases(typed="\n".join(answers[:-1])).returncode == 1
+cases = Cases(codes="codes.json")
+assert cases.run(typed="\n".join(answers[:-1])).returncode == 1
 for number in range(2, 201):
     shutil.copy("cases/1.case", f"cases/{number}.case")
 
-assert with_cases("--list").stdout.splitlines() == [
+assert cases.run("--list").stdout.splitlines() == [
     f"{number} ready, file by {deadline}: 5.00 Shop" for number in range(1, 201)
 ]
-resumed = with_cases("--resume", "200", typed="y\n1\n").stdout.splitlines()
+resumed = cases.run("--resume", "200", typed="y\n1\n").stdout.splitlines()
 assert resumed == report[:3] + ["Case: 200"] + report[3:]

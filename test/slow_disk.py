@@ -1,7 +1,6 @@
 #!/usr/bin/env python3
 # Each sync takes 4 s. Whatever signals come meanwhile, the call's file gets one whole report.
 import concurrent.futures
-import datetime
 import os
 import pathlib
 import shutil
@@ -9,7 +8,8 @@ import signal
 import subprocess
 import time
 
-codes = os.path.join(os.path.dirname(__file__), "..", "codes.json")
+from helpers import day, program, sample_codes, today
+
 slowly = "strace -DD -f -o /dev/null -e trace=fsync -e inject=fsync:delay_enter=4s".split()
 if not shutil.which("strace") or subprocess.run(slowly + ["true"]).returncode != 0:
     pathlib.Path(os.environ["SKIP_FILE"]).write_text("strace can't run here")
@@ -19,7 +19,6 @@ if not shutil.which("strace") or subprocess.run(slowly + ["true"]).returncode !=
 for kind in [signal.SIGINT, signal.SIGHUP]:
     signal.signal(kind, signal.SIG_DFL)
 
-today = datetime.date.today()
 until_menu = f"{today}\n12.00\nOak Cafe\n2\n1\ny\nBilled two times.\n"
 
 # What's typed at "What next?", and the signals that follow, half a second apart.
@@ -34,7 +33,7 @@ endings = [
 
 def call(index):
     last_answer, signals = endings[index]
-    command = [os.environ["PROGRAM"], codes]
+    command = [program, sample_codes]
     output = pathlib.Path(f"report{index}")
     desk = subprocess.Popen(
         slowly + command + ["--cases", f"cases{index}"], text=True,
@@ -59,7 +58,7 @@ def call(index):
     assert exit_code == (-signals[0] if signals else 0), (signals, exit_code)
     assert report.endswith("Statement:\n  Billed two times.\n")
     assert report.startswith(
-        f"Code: P1 (Duplicate charge)\nFiling deadline: {today + datetime.timedelta(90)}\n"
+        f"Code: P1 (Duplicate charge)\nFiling deadline: {day(90)}\n"
         if last_answer else "Referral: the interview was cut short\n"
     )
 
@@ -72,7 +71,7 @@ with concurrent.futures.ThreadPoolExecutor(len(endings)) as pool:
 
 # A desk that was started with a signal ignored, as by `&` or nohup, goes on ignoring it.
 desk = subprocess.Popen(
-    ["sh", "-c", 'trap "" INT HUP; exec "$PROGRAM" "$0"', codes], text=True,
+    ["sh", "-c", 'trap "" INT HUP; exec "$PROGRAM" "$0"', sample_codes], text=True,
     stdin=subprocess.PIPE, stdout=subprocess.PIPE, stderr=subprocess.PIPE,
 )
 

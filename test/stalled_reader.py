@@ -3,13 +3,12 @@
 # has to be shown before the program ends. That's a matter of timing, so many calls run at once.
 import concurrent.futures
 import contextlib
-import datetime
 import os
 import signal
 import subprocess
 import time
 
-codes = os.path.join(os.path.dirname(__file__), "..", "codes.json")
+from helpers import program, sample_codes, today
 
 
 def full_pipe():
@@ -25,11 +24,11 @@ def full_pipe():
 
 def call(_):
     desk = subprocess.Popen(
-        [os.environ["PROGRAM"], codes], text=True,
+        [program, sample_codes], text=True,
         stdin=subprocess.PIPE, stdout=full_pipe(), stderr=subprocess.PIPE,
     )
 
-    print(datetime.date.today(), "49.90", "Lamp Shop", "6", "Odd.", sep="\n", file=desk.stdin)
+    print(today, "49.90", "Lamp Shop", "6", "Odd.", sep="\n", file=desk.stdin)
     desk.stdin.flush()
     assert "What next?\n" in desk.stderr
     desk.terminate()
@@ -48,13 +47,13 @@ with concurrent.futures.ThreadPoolExecutor(30) as pool:
 def interrupted_call(is_all_stuck):
     screen, screen_input = os.pipe()
     desk = subprocess.Popen(
-        [os.environ["PROGRAM"], codes], text=True,
+        [program, sample_codes], text=True,
         stdin=subprocess.PIPE, stdout=full_pipe(), stderr=screen_input,
     )
 
     os.close(screen_input)
     statement = "x" * 200_000  # This is more than a pipe holds.
-    print(datetime.date.today(), "49.90", "Lamp Shop", "6", statement, sep="\n", file=desk.stdin)
+    print(today, "49.90", "Lamp Shop", "6", statement, sep="\n", file=desk.stdin)
     desk.stdin.flush()
     with open(screen) as seen:
         assert "What next?\n" in seen
