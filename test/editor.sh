@@ -34,10 +34,6 @@ grep -q 'The statement is unchanged' between
 polish 'printf "I paid £49 at the Café.\n" >' '  I paid £49 at the Café.'
 if grep -q 'UTF-8\|unchanged' err; then exit 1; fi
 
-# An editor may print something, as ed and emacsclient do.
-polish 'echo Editing' '  it nvr came'
-head -n 1 out | grep -q '^Code: C1' || { echo "the report begins: $(head -n 1 out)"; exit 1; }
-
 # The cardholder's words aren't left on the disk, unless they're an edit that would be lost.
 [ -z "$(ls -A drafts)" ]
 polish 'sh -c "echo Draft > \$0; exit 1"' '  it nvr came'

@@ -1,5 +1,5 @@
 #!/bin/sh
-# Runs the built program, $PROGRAM, on the sample codes. It starts in an empty folder.
+# On the real clock, a lamp that never came gets C1, with a deadline 120 days after its charge.
 set -eu
 codes=$(dirname "$0")/../codes.json
 
