@@ -6,7 +6,7 @@ import os
 import pathlib
 import subprocess
 
-from helpers import program, sample_codes, today
+from helpers import Cases, day, program, sample_codes, today
 
 
 def polish(statement, saved, editor="cp saved"):
@@ -46,3 +46,21 @@ for statement, saved in itertools.product(statements, sorted(saves)):
 for statement in statements:
     kept, seen = polish(statement, b"", editor="true")
     assert kept == indented(statement) and "UTF-8" not in seen, (statement, seen)
+
+
+def call_back(typed, saved):
+    pathlib.Path("saved").write_bytes(saved)
+    return cases.run("--resume", "1", typed=typed, settings={"VISUAL": "cp saved", "TMPDIR": "."})
+
+
+# A sound edit is kept with its case, and outlasts the next call's unsound one.
+cases = Cases()
+polished = "I paid £49.\nIt never came.\n"
+assert cases.run(typed=f"{day(-5)}\n49.90\nLamp Shop\n1\n").returncode == 1
+assert call_back("y\nn\ny\nOld.\n3\n", polished.encode()).returncode == 1
+
+last = call_back("y\n3\n1\n", "Café".encode("latin-1"))
+before_yes, after_yes = last.stderr.split("Is all of this still true?")
+assert indented(polished) in before_yes and "didn't save UTF-8 text" in after_yes
+assert last.returncode == 0 and last.stdout.startswith("Code: C1")
+assert last.stdout.endswith("\nStatement:\n" + indented(polished))

@@ -1,5 +1,5 @@
 // Resuming a case when the cardholder calls back.
-import server/scenarios { run_command }
+import server/scenarios { run_command, start_command }
 import ../main { go_to, in_january }
 import ./helpers/at_the_desk { change_codes, listed_facts, refusal, verdict }
 import ./helpers/in_the_folder {
@@ -7,7 +7,8 @@ import ./helpers/in_the_folder {
   waits, with_cases, with_ready_case,
 }
 import ./helpers/sample_calls {
-  charged_wrongly, finish, january_charge, later_promise, promised_for, statement, waiting_call,
+  call_back_for_c1, charged_wrongly, cut_short_call, finish, january_charge, later_promise,
+  promised_for, statement, waiting_call,
 }
 
 const is_dropped = "is dropped, since the codes file no longer has it as it was asked.\n"
@@ -54,6 +55,20 @@ test "a case that's resumed too early stays open, and too late is refused" with 
   })
 }
 
+test "a case whose date wasn't known isn't listed, but can be resumed with that date"
+    with scenarios {
+  in_january(() => {
+    _ = keep("2026-12-01\n49.90\nLamp Shop\n1\ny\n?\n" + statement + finish)
+    expect listed() == []
+
+    result = resume(1, "n\n6\ny\n2026-12-10\ny\ny\n" + finish)
+    expect result.stdout.starts_with(
+      "Code: C1 (Goods or services not received)\nFiling deadline: 2027-03-31\n"
+    )
+    expect case_of(result.stdout) == "1" and result.exit_code == 0
+  })
+}
+
 test "after a no, a fact is corrected, and the facts are shown again" with scenarios {
   with_ready_case(() => {
     result = resume(1, "n\n1\n" + later_promise + "y\n" + finish)
@@ -93,6 +108,24 @@ test "a call that's cut short replaces its case only after the yes" with scenari
     expect listed() == [ready(1)]
     expect resume(1, later_promise + "y\n").exit_code == 1
     expect listed() == [waits(1, until: "2027-02-05")]
+  })
+}
+
+test "a correction before the yes is in the report, but isn't kept if the line drops"
+    with scenarios {
+  in_january(() => {
+    _ = keep("2026-01-02\n49.90\nLamp Shop\n1\n" + statement + finish)
+    before = stored(1)
+    result = resume(1, "n\n2\n2027-01-02\n")
+    expect result.exit_code == 1
+      and result.stdout.lines()[..4] == [
+        "Referral: the interview was cut short",
+        "  C1 (Goods or services not received) isn't ruled out, until 2027-05-02",
+        "Interview date: 2027-01-07",
+        "Case: 1",
+      ]
+    expect listed_facts(result.stdout)[0] == "Transaction date: 2027-01-02 (5 days ago)"
+    expect stored(1) == before and listed() == []
   })
 }
 
@@ -182,6 +215,25 @@ test "a resumed case that can't be kept stays as it was" with scenarios {
     result = resume(1, "y\ny\n" + finish)
     expect verdict(result).starts_with("Code: C1") and case_of(result.stdout) == "not kept"
     expect result.exit_code == 4 and listed() == [ready(1)]
+  })
+}
+
+test "a call back whose report can't be written shows it, and still closes the case"
+    with scenarios {
+  in_january(() => {
+    _ = keep(cut_short_call)
+    desk = start_command("{with_cases} --resume 1")
+    desk.close_output()
+    desk.type_text(call_back_for_c1)
+    expect desk.wait_for_exit(1m) == 3
+
+    why = `intake: the report couldn't be written: "standard output": it's closed`
+    report = report_with(cut_short_call + "n\ny\n" + statement + finish, "Case: 1")
+    expect desk.stderr().ends_with("{why}\n{report}")
+    expect report.starts_with(
+      "Code: C1 (Goods or services not received)\nFiling deadline: 2027-05-02\n"
+    )
+    expect resume(1).stderr.contains("case 1 is closed") and listed() == []
   })
 }
 

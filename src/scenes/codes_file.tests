@@ -1,8 +1,8 @@
 // Which codes files are accepted, and what's said of the others.
-import server/scenarios { CommandResult, run_command }
-import ../main { at_desk }
+import server/scenarios { CommandResult, becomes_true, run_command, start_command }
+import ../main { at_desk, in_january }
 import ../samples
-import ./helpers/at_the_desk { listed_facts, straight }
+import ./helpers/at_the_desk { change_codes, interview_with, listed_facts, straight }
 import ./helpers/sample_calls { february_charge, finish, never_came, statement }
 
 fn run_with_codes(codes: Str, input: Str = "") -> CommandResult {
@@ -68,5 +68,22 @@ test "a question's name may begin with one of the report's own" with scenarios {
     codes = samples.codes_text().replace("Card shared", "Amount agreed")
     result = run_with_codes(codes, february_charge + "5\nn\n2\n" + statement + finish)
     expect result.exit_code == 0 and listed_facts(result.stdout).has("Amount agreed: no")
+  })
+}
+
+test "a call uses the codes file as it was at its start" with scenarios {
+  in_january(() => {
+    desk = start_command("codes")
+    expect becomes_true(1s, () => desk.stderr().contains("Transaction date"))
+    change_codes(`"window_days": 90`, `"window_days": 30`)
+
+    charged_twice = "2026-11-20\n12.00\nOak Cafe\n2\n1\n"
+    desk.type_text(charged_twice + "y\nTwice.\n" + finish)
+    expect desk.wait_for_exit(1m) == 0
+    expect desk.stdout().starts_with("Code: P1 (Duplicate charge)\nFiling deadline: 2027-02-18\n")
+    expect interview_with(charged_twice + "Twice.\n" + finish).stdout.lines()[..2] == [
+      "Referral: no code's conditions are met",
+      "  P1 (Duplicate charge) is refused: its filing deadline was 2026-12-20",
+    ]
   })
 }

@@ -4,8 +4,8 @@ import ../main { go_to, in_january }
 import ./helpers/at_the_desk { change_codes, refusal }
 import ./helpers/in_the_folder { case_of, cut_in_half, keep, listed, ready, waits, with_cases }
 import ./helpers/sample_calls {
-  duplicate_call, finish, january_charge, not_contacted_call, promised_for, refer, statement,
-  waiting_call,
+  cut_short_call, duplicate_call, finish, january_charge, not_contacted_call, promised_for, refer,
+  statement, waiting_call,
 }
 
 test "the lamp call waits, is ready, and leaves the list after its deadline" with scenarios {
@@ -111,5 +111,21 @@ test "a list that can't be written is an error" with scenarios {
     expect desk.wait_for_exit(1m) == 3
     expect desk.stderr()
       == "intake: the list couldn't be written: \"standard output\": it's closed\n"
+  })
+}
+
+test "a list that can't be written outranks a damaged case, which is still named" with scenarios {
+  in_january(() => {
+    for _ in 0..2 { _ = keep(cut_short_call) }
+    scenarios.write_file("cases/1.case", "")
+    damaged = "intake: case 1 is damaged\n"
+    expect run_command("{with_cases} --list")
+      == CommandResult { exit_code: 4, stdout: "{ready(2)}\n", stderr: damaged }
+
+    desk = start_command("{with_cases} --list")
+    desk.close_output()
+    expect desk.wait_for_exit(1m) == 3
+    expect desk.stderr()
+      == damaged + "intake: the list couldn't be written: \"standard output\": it's closed\n"
   })
 }

@@ -90,6 +90,14 @@ test "a wrong date, option or folder stops a purge before anything is removed" w
   })
 }
 
+test "a repeated --purge takes the last date" with scenarios {
+  in_january(() => {
+    _ = keep("2026-01-02\n49.90\nLamp Shop\n1\n")
+    expect run_command("{with_cases} --purge 2027-01-07 --purge 2020-01-01") == removed([])
+    expect run_command("{with_cases} --purge 2020-01-01 --purge 2027-01-07") == removed([1])
+  })
+}
+
 test "a removed case's number isn't given to another" with scenarios {
   with_three_cases("2028-01-01", () => {
     expect purge("2028-01-01") == removed([1, 2, 3])
