@@ -11,6 +11,7 @@ import user
 import zone
 import ./case_folder
 import ./cases
+import ./exit { Status }
 import ./interview
 import ./report { Keeping, Outcome }
 import ./rulebook
@@ -51,16 +52,12 @@ claim never uses files except [
 // After a signal, this is how long the case's save gets, and then the report's write.
 const grace = 5s
 
-fn report_error(exit_code: u8, message: Str) -> u8 {
-  io.report(exit_code, "intake: {system.unquoted_line(message)}")
-}
-
 fn take_call(
   book: rulebook.Rulebook,
   local_zone: zone.Zone,
   folder: Path?,
   edit watch: Watch,
-) -> u8 {
+) -> Status {
   // A call prints one report, which is that of its own outcome.
   claim interview.conduct.calls.size == 1 and io.write_stdout.calls.size == 1
   claim before io.write_stdout(printed) {
@@ -75,7 +72,7 @@ fn take_call(
 
   keeping = watch.allow(grace, () => keep_new(folder, cases.of_call(book, outcome, statement)))
   text = report.text(book, outcome, statement, keeping)
-  print_report(text, exit_code_for(outcome, keeping), edit watch)
+  print_report(text, status_of(outcome, keeping), edit watch)
 }
 
 // The disk is reached from another thread, here and in `keep_again`, so that a signal can end the
@@ -89,8 +86,13 @@ fn keep_new(folder: Path?, case: cases.Case?) -> Keeping {
   :kept(number)
 }
 
-fn resume_case(book: rulebook.Rulebook, local_zone: zone.Zone, folder: Path, number: Int) -> u8 {
-  held = case_folder.hold(folder, number) catch e { return report_error(2, "{e}") }
+fn resume_case(
+  book: rulebook.Rulebook,
+  local_zone: zone.Zone,
+  folder: Path,
+  number: Int,
+) -> Status {
+  held = case_folder.hold(folder, number) catch e { return exit.report(:not_started, "{e}") }
   signals.watching((edit watch) => call_back(book, local_zone, held, edit watch))
 }
 
@@ -99,7 +101,7 @@ fn call_back(
   local_zone: zone.Zone,
   held: case_folder.Held,
   edit watch: Watch,
-) -> u8 {
+) -> Status {
   claim interview.resume.calls.size == 1 and io.write_stdout.calls.size == 1
   claim before io.write_stdout(printed) {
     last interview.resume returned call
@@ -121,7 +123,7 @@ fn call_back(
 
   keeping = watch.allow(grace, () => keep_again(book, held, call))
   text = report.text(book, call.outcome, call.statement, keeping)
-  print_report(text, exit_code_for(call.outcome, keeping), edit watch)
+  print_report(text, status_of(call.outcome, keeping), edit watch)
 }
 
 fn keep_again(
@@ -141,19 +143,22 @@ fn keep_again(
 }
 
 fn not_kept(why: Str) -> Keeping {
-  _ = report_error(4, "the case couldn't be kept: {why}")
+  _ = exit.report(:case_failed, "the case couldn't be kept: {why}")
   :not_kept
 }
 
-fn exit_code_for(outcome: Outcome, keeping: Keeping) -> u8 {
-  if keeping is :not_kept { 4 } else if outcome.is_cut_short() { 1 } else { 0 }
+fn status_of(outcome: Outcome, keeping: Keeping) -> Status {
+  exit.worse_of(
+    if outcome.is_cut_short() { :cut_short } else { :done },
+    if keeping is :not_kept { :case_failed } else { :done },
+  )
 }
 
-// Returns `exit_code`, or 3 if the report couldn't be written.
-fn print_report(text: Str, exit_code: u8, edit watch: Watch) -> u8 {
+// Returns the call's status, unless the report couldn't be written.
+fn print_report(text: Str, status: Status, edit watch: Watch) -> Status {
   // No call is lost. If its report isn't written, all of it is shown, and the exit code says so.
   claim io.write_stdout(text.bytes) returned _ or Stderr.write(text.bytes) called
-  claim result == if io.write_stdout returned _ { exit_code } else { 3 }
+  claim result.code == if io.write_stdout returned _ { status.code } else { 3 }
 
   failure: io.Error? = watch.allow(grace, () => {
     io.write_stdout(text) catch e { return e }
@@ -162,15 +167,15 @@ fn print_report(text: Str, exit_code: u8, edit watch: Watch) -> u8 {
 
   if failure is some(e) {
     watch.begin_exit()  // Standard error may be stuck too.
-    failure_code = report_error(3, "the report couldn't be written: {e}")
+    lost = exit.report(:output_lost, "the report couldn't be written: {e}")
     _ = Stderr.write(text)  // If this fails too, there's nowhere left to say so.
-    return failure_code
+    return exit.worse_of(status, lost)
   }
 
-  exit_code
+  status
 }
 
-fn list_waiting(book: rulebook.Rulebook, folder: Path, today: time.Date) -> u8 {
+fn list_waiting(book: rulebook.Rulebook, folder: Path, today: time.Date) -> Status {
   claim never uses files except [files.read]
   claim before waiting.text(entries, _) {
     last case_folder.numbers returned numbers
@@ -184,11 +189,11 @@ fn list_waiting(book: rulebook.Rulebook, folder: Path, today: time.Date) -> u8 {
       }
   }
 
-  numbers = case_folder.numbers(folder) catch e { return report_error(2, "{e}") }
-  var entries = List<waiting.Entry>(), exit_code: u8 = 0
+  numbers = case_folder.numbers(folder) catch e { return exit.report(:not_started, "{e}") }
+  var entries = List<waiting.Entry>(), status = Status.done
   for number in numbers {
     found = case_folder.load(folder, number) catch e {
-      exit_code = report_error(4, e.message)
+      status.note(:case_failed, e.message)
       continue
     }
 
@@ -198,14 +203,14 @@ fn list_waiting(book: rulebook.Rulebook, folder: Path, today: time.Date) -> u8 {
   }
 
   io.write_stdout(waiting.text(entries, today)) catch e {
-    return report_error(3, "the list couldn't be written: {e}")
+    status.note(:output_lost, "the list couldn't be written: {e}")
   }
 
-  exit_code
+  status
 }
 
-fn purge_old(book: rulebook.Rulebook, folder: Path, cutoff: time.Date, today: time.Date) -> u8 {
-  claim if today.is_before(cutoff) { result == 2 and case_folder.begin_purge never called }
+fn purge_old(book: rulebook.Rulebook, folder: Path, cutoff: time.Date, today: time.Date) -> Status {
+  claim if today.is_before(cutoff) { result.code == 2 and case_folder.begin_purge never called }
   claim before case_folder.Purge.remove_if_old(_, _, codes, date) {
     codes == book.codes and date == cutoff and not today.is_before(date)
   }
@@ -220,37 +225,45 @@ fn purge_old(book: rulebook.Rulebook, folder: Path, cutoff: time.Date, today: ti
   }
 
   if today.is_before(cutoff) {
-    return report_error(2, "the date to purge can't be later than today")
+    return exit.report(:not_started, "the date to purge can't be later than today")
   }
 
-  purge = case_folder.begin_purge(folder) catch e { return report_error(2, "{e}") }
+  purge = case_folder.begin_purge(folder) catch e { return exit.report(:not_started, "{e}") }
 
-  var exit_code: u8 = 0, is_line_lost = false
+  var status = Status.done
   for number in purge.numbers {
     is_removed = purge.remove_if_old(number, book.codes, cutoff) catch e {
-      exit_code = match e {
-        case_folder.Refused(refused) => report_error(4, refused.message)
-        io.Error(error) => report_error(4, "case {number} can't be removed: {error}")
+      why: Text = match e {
+        case_folder.Refused(refused) => refused.message
+        io.Error(error) => "case {number} can't be removed: {error}"
       }
 
+      status.note(:case_failed, why)
       continue
     }
 
     if not is_removed { continue }
     io.write_stdout("Removed case {number}\n") catch e {
-      _ = report_error(3, "case {number} was removed, but its line couldn't be written: {e}")
-      is_line_lost = true
+      why = "case {number} was removed, but its line couldn't be written: {e}"
+      status.note(:output_lost, why)
     }
   }
 
-  if is_line_lost { 3 } else { exit_code }
+  status
 }
 
 fn main() -> u8 {
   options = cli.read<Options>("intake") catch e { return cli.report(e) }
-  source = io.read_text(options.codes.path()) catch e { return report_error(2, "{e}") }
-  book = rulebook.parse(source) catch e { return report_error(2, "the codes file: {e.message}") }
-  local_zone = zone.local(system.time_zone()) catch e { return report_error(2, "{e}") }
+  run(options).code
+}
+
+fn run(options: Options) -> Status {
+  source = io.read_text(options.codes.path()) catch e { return exit.report(:not_started, "{e}") }
+  book = rulebook.parse(source) catch e {
+    return exit.report(:not_started, "the codes file: {e.message}")
+  }
+
+  local_zone = zone.local(system.time_zone()) catch e { return exit.report(:not_started, "{e}") }
 
   given = options.cases
     else return signals.watching((edit watch) => take_call(book, local_zone, none, edit watch))
@@ -265,6 +278,6 @@ fn main() -> u8 {
 
   if options.resume is some(number) { return resume_case(book, local_zone, folder, number) }
 
-  case_folder.prepare(folder) catch e { return report_error(2, "{e}") }
+  case_folder.prepare(folder) catch e { return exit.report(:not_started, "{e}") }
   signals.watching((edit watch) => take_call(book, local_zone, folder, edit watch))
 }

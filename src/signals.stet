@@ -3,6 +3,7 @@
 import sockets
 import tasks
 import unix { SignalKind }
+import ./exit { Status }
 
 const watched: List<SignalKind> = [:int, :term, :hup]
 
@@ -11,18 +12,18 @@ pub type Watch { queue: read sockets.SignalQueue, first: SignalKind? = none }
 
 // `until_signal` kills the program at a second Ctrl-C, or when its time is up, so here it's only a
 // last resort for SIGTERM. It allows for all of a call's steps.
-pub fn watching(call: fn(edit Watch) -> u8) -> u8 {
-  (exit_code, terminated) = sockets.until_signal([:term], 15s, () => {
+pub fn watching(call: fn(edit Watch) -> Status) -> Status {
+  (status, terminated) = sockets.until_signal([:term], 15s, () => {
     tasks.uncanceled(forever, () => sockets.receive_signals(heeded(), queue => {
       var watch = Watch { queue }
-      code = call(edit watch)
+      ending = call(edit watch)
       watch.begin_exit()
-      code
+      ending
     }))
   })
 
   if terminated is some(signal) { Signals.exit_with_signal(signal) }
-  exit_code
+  status
 }
 
 // A queue would also catch a signal that was ignored at startup, as Ctrl-C is after a script's `&`.
