@@ -49,9 +49,6 @@ claim never uses files except [
   case_folder.Purge.remove_if_old,
 ]
 
-// After a signal, this is how long the case's save gets, and then the report's write.
-const grace = 5s
-
 fn take_call(
   book: rulebook.Rulebook,
   local_zone: zone.Zone,
@@ -66,11 +63,11 @@ fn take_call(
       and printed == report.text(book, outcome, statement, keeping).bytes
   }
 
-  (outcome, statement) = watch.allow(0s, () => {
+  (outcome, statement) = watch.until_signal(() => {
     with Signals = signals.LeftToWatch {} { interview.conduct(book, local_zone) }
   })
 
-  keeping = watch.allow(grace, () => keep_new(folder, cases.of_call(book, outcome, statement)))
+  keeping = watch.with_grace(() => keep_new(folder, cases.of_call(book, outcome, statement)))
   text = report.text(book, outcome, statement, keeping)
   print_report(text, status_of(outcome, keeping), edit watch)
 }
@@ -115,13 +112,13 @@ fn call_back(
       and cases.of_call(book, call.outcome, call.statement) == case
   }
 
-  call = watch.allow(0s, () => {
+  call = watch.until_signal(() => {
     with Signals = signals.LeftToWatch {} {
       interview.resume(book, local_zone, held.case.recall(book))
     }
   })
 
-  keeping = watch.allow(grace, () => keep_again(book, held, call))
+  keeping = watch.with_grace(() => keep_again(book, held, call))
   text = report.text(book, call.outcome, call.statement, keeping)
   print_report(text, status_of(call.outcome, keeping), edit watch)
 }
@@ -160,7 +157,7 @@ fn print_report(text: Str, status: Status, edit watch: Watch) -> Status {
   claim io.write_stdout(text.bytes) returned _ or Stderr.write(text.bytes) called
   claim result.code == if io.write_stdout returned _ { status.code } else { 3 }
 
-  failure: io.Error? = watch.allow(grace, () => {
+  failure: io.Error? = watch.with_grace(() => {
     io.write_stdout(text) catch e { return e }
     none
   })

@@ -7,13 +7,20 @@ import ./exit { Status }
 
 const watched: List<SignalKind> = [:int, :term, :hup]
 
+// After a signal, this is how long the case's save gets, and then the report's write.
+const grace = 5s
+
+// SIGTERM ends the program after this long, whatever it's waiting for. That allows for both of
+// those steps, and then for the 5 s that follow `begin_exit`.
+const sigterm_limit = grace * 2 + 5s
+
 // Listens for the first signal. Any more change nothing.
 pub type Watch { queue: read sockets.SignalQueue, first: SignalKind? = none }
 
 // `until_signal` kills the program at a second Ctrl-C, or when its time is up, so here it's only a
-// last resort for SIGTERM. It allows for all of a call's steps.
+// last resort for SIGTERM.
 pub fn watching(call: fn(edit Watch) -> Status) -> Status {
-  (status, terminated) = sockets.until_signal([:term], 15s, () => {
+  (status, terminated) = sockets.until_signal([:term], sigterm_limit, () => {
     tasks.uncanceled(forever, () => sockets.receive_signals(heeded(), queue => {
       var watch = Watch { queue }
       ending = call(edit watch)
@@ -33,11 +40,16 @@ fn heeded() -> List<SignalKind> {
   caught
 }
 
+// Runs the step, and cancels it as soon as a signal has come.
+pub fn Watch.until_signal<R: Owned>(edit self, step: fn() -> R) -> R { @allow(0s, step) }
+
 // Runs the step, and cancels it once it has gone on for `grace` after a signal.
-pub fn Watch.allow<R: Owned>(edit self, grace: Duration, step: fn() -> R) -> R {
+pub fn Watch.with_grace<R: Owned>(edit self, step: fn() -> R) -> R { @allow(grace, step) }
+
+fn Watch.allow<R: Owned>(edit self, after_signal: Duration, step: fn() -> R) -> R {
   (result, first) = tasks.race(step, () => {
     signal = @first else @queue.next()
-    _ = tasks.sleep(grace)
+    _ = tasks.sleep(after_signal)
     signal
   })
 
