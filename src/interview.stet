@@ -21,8 +21,9 @@ type Interview {
   statement: Text = "",
 }
 
-// How a resumed call ended. It's confirmed once the interviewer has said that the facts are true.
-pub data Callback { outcome: Outcome, statement: Text, is_confirmed: Bool }
+// How a call ended. A call back is confirmed once the interviewer has said that the kept facts are
+// true. A new call has no kept facts, so it's confirmed from the start.
+pub data Call { outcome: Outcome, statement: Text, is_confirmed: Bool }
 
 type Action = finish | correct | polish | refer
 
@@ -111,17 +112,17 @@ spec fn is_safely_changed(facts: Facts, earlier: Facts, codes: [Code]) -> Bool {
   }
 }
 
-// Holds the interview, and returns its outcome and the cardholder's statement.
-pub fn conduct(book: Rulebook, zone: Zone) -> (Outcome, Text) {
-  claim is_justified(result.0, book.codes)
-  claim last today_in returned day and day == result.0.today()
+// Holds a new call's interview.
+pub fn conduct(book: Rulebook, zone: Zone) -> Call {
+  claim is_justified(result.outcome, book.codes)
+  claim last today_in returned day and day == result.outcome.today()
   claim is_date_read_last()
-  claim if not result.0.is_cut_short() {
-    result.0.known() is :facts(listed) and is_as_last_given(listed)
+  claim if not result.outcome.is_cut_short() {
+    result.outcome.known() is :facts(listed) and is_as_last_given(listed)
   }
 
   // No call is finished without a statement, whatever the editor did with it.
-  claim result.0.is_cut_short() or not result.1.is_blank()
+  claim result.outcome.is_cut_short() or not result.statement.is_blank()
 
   // These are the only ways to a follow-up question, and each has its own rule.
   claim never uses ask_question except [ask_follow_up, correct]
@@ -129,16 +130,17 @@ pub fn conduct(book: Rulebook, zone: Zone) -> (Outcome, Text) {
   began = today_in(zone)
   var opening = Opening {}
   heard = open_call(book, zone, edit opening) catch ask.Ended {} {
-    return (referral(:cut_short, :opening(opening), today_in(zone)), "")
+    outcome = referral(:cut_short, :opening(opening), today_in(zone))
+    return Call { outcome, statement: "", is_confirmed: true }
   }
 
   var interview = Interview { book, zone, began, heard }
   outcome = interview.run() catch ask.Ended {} { interview.refer(:cut_short) }
-  (outcome, interview.statement)
+  Call { outcome, statement: interview.statement, is_confirmed: true }
 }
 
 // Takes up a kept case where its last call left off.
-pub fn resume(book: Rulebook, zone: Zone, kept: Recalled) -> Callback {
+pub fn resume(book: Rulebook, zone: Zone, kept: Recalled) -> Call {
   claim is_justified(result.outcome, book.codes)
   claim last today_in returned day and day == result.outcome.today()
   claim is_date_read_last()
@@ -170,7 +172,7 @@ pub fn resume(book: Rulebook, zone: Zone, kept: Recalled) -> Callback {
     interview.heard.complaint = ask_complaint(book) catch ask.Ended {} {
       Transaction { date, amount, merchant } = kept.facts.transaction
       outcome = referral(:cut_short, :opening(Opening { date, amount, merchant }), today_in(zone))
-      return Callback { outcome, statement: kept.statement, is_confirmed: false }
+      return Call { outcome, statement: kept.statement, is_confirmed: false }
     }
   }
 
@@ -181,7 +183,7 @@ pub fn resume(book: Rulebook, zone: Zone, kept: Recalled) -> Callback {
     interview.run() catch ask.Ended {} { interview.refer(:cut_short) }
   }
 
-  Callback { outcome, statement: interview.statement, is_confirmed: early_end is none }
+  Call { outcome, statement: interview.statement, is_confirmed: early_end is none }
 }
 
 fn say_what_is_dropped(kept: Recalled) {

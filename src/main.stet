@@ -8,13 +8,13 @@ import io
 import system
 import time
 import user
-import zone
+import zone { Zone }
 import ./case_folder
 import ./cases
 import ./exit { Status }
-import ./interview
+import ./interview { Call }
 import ./report { Keeping, Outcome }
-import ./rulebook
+import ./rulebook { Rulebook }
 import ./signals { Watch }
 import ./waiting
 
@@ -49,99 +49,88 @@ claim never uses files except [
   case_folder.Purge.remove_if_old,
 ]
 
-fn take_call(
-  book: rulebook.Rulebook,
-  local_zone: zone.Zone,
-  folder: Path?,
-  edit watch: Watch,
-) -> Status {
-  // A call prints one report, which is that of its own outcome.
-  claim interview.conduct.calls.size == 1 and io.write_stdout.calls.size == 1
-  claim before io.write_stdout(printed) {
-    last interview.conduct returned (outcome, statement)
-      and last keep_new returned keeping
-      and printed == report.text(book, outcome, statement, keeping).bytes
-  }
+// Where a call's case is kept.
+type Place = nowhere | new_in(folder: Path) | resumed(case_folder.Held)
 
-  (outcome, statement) = watch.until_signal(() => {
-    with Signals = signals.LeftToWatch {} { interview.conduct(book, local_zone) }
-  })
-
-  keeping = watch.with_grace(() => keep_new(folder, cases.of_call(book, outcome, statement)))
-  text = report.text(book, outcome, statement, keeping)
-  print_report(text, status_of(outcome, keeping), edit watch)
+fn start_new(book: Rulebook, zone: Zone, folder: Path?) -> Status {
+  given = folder else return take_call(book, zone, :nowhere)
+  case_folder.prepare(given) catch e { return exit.report(:not_started, "{e}") }
+  take_call(book, zone, :new_in(given))
 }
 
-// The disk is reached from another thread, here and in `keep_again`, so that a signal can end the
-// wait for it.
-fn keep_new(folder: Path?, case: cases.Case?) -> Keeping {
-  (some(place), some(new_case)) = (folder, case) else return :no_case
-  number = cores.without_blocking(() => case_folder.add(place, new_case)) catch e {
-    return not_kept("{e}")
-  }
-
-  :kept(number)
-}
-
-fn resume_case(
-  book: rulebook.Rulebook,
-  local_zone: zone.Zone,
-  folder: Path,
-  number: Int,
-) -> Status {
+fn resume_case(book: Rulebook, zone: Zone, folder: Path, number: Int) -> Status {
   held = case_folder.hold(folder, number) catch e { return exit.report(:not_started, "{e}") }
-  signals.watching((edit watch) => call_back(book, local_zone, held, edit watch))
+  take_call(book, zone, :resumed(take held))
 }
 
-fn call_back(
-  book: rulebook.Rulebook,
-  local_zone: zone.Zone,
-  held: case_folder.Held,
-  edit watch: Watch,
-) -> Status {
-  claim interview.resume.calls.size == 1 and io.write_stdout.calls.size == 1
+fn take_call(book: Rulebook, zone: Zone, place: Place) -> Status {
+  signals.watching((edit watch) => run_steps(book, zone, place, edit watch))
+}
+
+// Holds the interview, keeps its case and prints its report.
+fn run_steps(book: Rulebook, zone: Zone, place: Place, edit watch: Watch) -> Status {
+  // A call prints one report, which is that of its own outcome.
+  claim hold_interview.calls.size == 1 and io.write_stdout.calls.size == 1
   claim before io.write_stdout(printed) {
-    last interview.resume returned call
-      and last keep_again returned keeping
+    last hold_interview returned call
+      and last keep returned keeping
       and printed == report.text(book, call.outcome, call.statement, keeping).bytes
   }
 
+  // A call back saves only its own ending, and nothing if it's cut short before the yes.
   claim before case_folder.Held.replace(_, case) {
-    last interview.resume returned call
+    last hold_interview returned call
       and (call.is_confirmed or not call.outcome.is_cut_short())
       and cases.of_call(book, call.outcome, call.statement) == case
   }
 
-  call = watch.until_signal(() => {
-    with Signals = signals.LeftToWatch {} {
-      interview.resume(book, local_zone, held.case.recall(book))
-    }
-  })
-
-  keeping = watch.with_grace(() => keep_again(book, held, call))
+  call = watch.until_signal(() => hold_interview(book, zone, place))
+  keeping = watch.with_grace(() => keep(book, place, call))
   text = report.text(book, call.outcome, call.statement, keeping)
   print_report(text, status_of(call.outcome, keeping), edit watch)
 }
 
-fn keep_again(
-  book: rulebook.Rulebook,
-  held: case_folder.Held,
-  call: interview.Callback,
-) -> Keeping {
-  cores.without_blocking(() => {
-    if call.outcome.is_cut_short() and not call.is_confirmed { return held.check_unchanged() }
-    case = cases.of_call(book, call.outcome, call.statement) else panic("the call has a complaint")
-    held.replace(case)
-  }) catch e {
-    return not_kept("{e}")
+fn hold_interview(book: Rulebook, zone: Zone, place: Place) -> Call {
+  claim if place is :resumed(_) {
+    interview.resume.calls.size == 1 and last interview.resume returned result
+  } else {
+    interview.conduct.calls.size == 1 and last interview.conduct returned result
   }
 
-  :kept(held.number)
+  with Signals = signals.LeftToWatch {} {
+    match place {
+      :nowhere | :new_in(_) => interview.conduct(book, zone)
+      :resumed(held) => interview.resume(book, zone, held.case.recall(book))
+    }
+  }
 }
 
-fn not_kept(why: Str) -> Keeping {
-  _ = exit.report(:case_failed, "the case couldn't be kept: {why}")
-  :not_kept
+fn keep(book: Rulebook, place: Place, call: Call) -> Keeping {
+  save(book, place, call) catch e {
+    _ = exit.report(:case_failed, "the case couldn't be kept: {e}")
+    :not_kept
+  }
+}
+
+// The disk is reached from another thread, so that a signal can end the wait for it.
+fn save(book: Rulebook, place: Place, call: Call) -> Keeping {
+  match place {
+    :nowhere => :no_case
+    :new_in(folder) => {
+      case = cases.of_call(book, call.outcome, call.statement) else return :no_case
+      :kept(cores.without_blocking(() => case_folder.add(folder, case)))
+    }
+    :resumed(held) => {
+      cores.without_blocking(() => update(book, held, call))
+      :kept(held.number)
+    }
+  }
+}
+
+fn update(book: Rulebook, held: case_folder.Held, call: Call) {
+  if call.outcome.is_cut_short() and not call.is_confirmed { return held.check_unchanged() }
+  case = cases.of_call(book, call.outcome, call.statement) else panic("the call has a complaint")
+  held.replace(case)
 }
 
 fn status_of(outcome: Outcome, keeping: Keeping) -> Status {
@@ -172,7 +161,7 @@ fn print_report(text: Str, status: Status, edit watch: Watch) -> Status {
   status
 }
 
-fn list_waiting(book: rulebook.Rulebook, folder: Path, today: time.Date) -> Status {
+fn list_waiting(book: Rulebook, folder: Path, today: time.Date) -> Status {
   claim never uses files except [files.read]
   claim before waiting.text(entries, _) {
     last case_folder.numbers returned numbers
@@ -206,7 +195,7 @@ fn list_waiting(book: rulebook.Rulebook, folder: Path, today: time.Date) -> Stat
   status
 }
 
-fn purge_old(book: rulebook.Rulebook, folder: Path, cutoff: time.Date, today: time.Date) -> Status {
+fn purge_old(book: Rulebook, folder: Path, cutoff: time.Date, today: time.Date) -> Status {
   claim if today.is_before(cutoff) { result.code == 2 and case_folder.begin_purge never called }
   claim before case_folder.Purge.remove_if_old(_, _, codes, date) {
     codes == book.codes and date == cutoff and not today.is_before(date)
@@ -262,8 +251,7 @@ fn run(options: Options) -> Status {
 
   local_zone = zone.local(system.time_zone()) catch e { return exit.report(:not_started, "{e}") }
 
-  given = options.cases
-    else return signals.watching((edit watch) => take_call(book, local_zone, none, edit watch))
+  given = options.cases else return start_new(book, local_zone, none)
   folder = given.path()
   if options.list {
     return list_waiting(book, folder, interview.today_in(local_zone))
@@ -275,6 +263,5 @@ fn run(options: Options) -> Status {
 
   if options.resume is some(number) { return resume_case(book, local_zone, folder, number) }
 
-  case_folder.prepare(folder) catch e { return exit.report(:not_started, "{e}") }
-  signals.watching((edit watch) => take_call(book, local_zone, folder, edit watch))
+  start_new(book, local_zone, folder)
 }
