@@ -69,6 +69,11 @@ fn plain_yes_or_no(question: Str) -> Bool {
   }
 }
 
+// Offers each choice's words, and returns the value that goes with the chosen ones.
+pub fn pick<T: Copy + Owned>(question: Str, choices: [(T, Text)]) -> T {
+  choices[menu(question, choices.map(each => each.1))].0
+}
+
 // Returns the position of the choice.
 pub fn menu(question: Str, choices: [Text]) -> Size {
   loop {

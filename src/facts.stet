@@ -21,6 +21,9 @@ pub data Facts {
   answers: Map<Text, Answer> = Map(),  // These are keyed by question, in the order of asking.
 }
 
+// Names one of the facts.
+pub type Fact = date | amount | merchant | complaint | answer(question: Text)
+
 // Reads an amount above zero, such as 49 or 49.90. A comma could mean thousands or cents, the point
 // in 1.500 could mean thousands, and an exponent is a slip of the finger, so they're all refused.
 pub fn read_amount(typed: Str) -> Money? {

@@ -4,7 +4,7 @@ import zone { Zone }
 import ./ask
 import ./cases { Recalled }
 import ./facts {
-  Answer, Facts, Opening, Transaction, read_amount, read_date_answer, read_transaction_date,
+  Answer, Fact, Facts, Opening, Transaction, read_amount, read_date_answer, read_transaction_date,
 }
 import ./eligibility { could_skip_a_wait, is_possible, needs_query, qualifies }
 import ./narrowing { depends_on, is_excerpt, is_only_fit, stands_in_for }
@@ -25,7 +25,9 @@ type Interview {
 // true. A new call has no kept facts, so it's confirmed from the start.
 pub data Call { outcome: Outcome, statement: Text, is_confirmed: Bool }
 
+// The choices at "What next?", and at "Which is wrong?".
 type Action = finish | correct | polish | refer
+type Correction = go_back | fact(Fact) | refer
 
 const refer_choice = "Refer for another reason"
 
@@ -213,10 +215,14 @@ fn Interview.confirm(edit self) -> Reason? {
     if is_still_true(@book, @zone, @heard, @statement) { return none }
 
     // Any of them may matter on the day, so the menu has all that were shown.
-    if correct(@book, @zone, copy @heard, [refer_choice], edit @heard) {
-      why = ask_for_reason()
-      @take_missing_statement()
-      return :by_interviewer(why)
+    match ask_which_is_wrong(corrections(@book, @zone, @heard) + [(:refer, refer_choice)]) {
+      :go_back => {}
+      :fact(fact) => correct(@book, @zone, fact, edit @heard)
+      :refer => {
+        why = ask_for_reason()
+        @take_missing_statement()
+        return :by_interviewer(why)
+      }
     }
   }
 }
@@ -290,7 +296,9 @@ fn Interview.run(edit self) -> Outcome {
       }
       :correct => {
         shown = narrowing.relevant_facts(@book.codes, @heard, [outcome.today()])
-        _ = correct(@book, @zone, shown, [], edit @heard)
+        if ask_which_is_wrong(corrections(@book, @zone, shown)) is :fact(fact) {
+          correct(@book, @zone, fact, edit @heard)
+        }
       }
       :polish => @statement = statement.polish(@statement)
       :refer => return @refer(:by_interviewer(ask_for_reason()))
@@ -376,32 +384,36 @@ fn review(book: Rulebook, outcome: Outcome) -> Action {
     (:refer, refer_choice),
   ]
 
-  actions[ask.menu("What next?", actions.map(action => action.1))].0
+  ask.pick("What next?", actions)
 }
 
-// Offers the facts that are shown, and then any other choices. Returns true if one of those is
-// made.
-fn correct(book: Rulebook, zone: Zone, shown: Facts, others: [Text], edit heard: Facts) -> Bool {
+fn corrections(book: Rulebook, zone: Zone, shown: Facts) -> List<(Correction, Text)> {
+  var choices: List<(Correction, Text)> = [(:go_back, "Nothing, go back")]
+  for line in take report.fact_lines(book, shown, today_in(zone)) {
+    choices.push((:fact(line.fact), line.text))
+  }
+
+  choices
+}
+
+fn ask_which_is_wrong(choices: [(Correction, Text)]) -> Correction {
+  ask.pick("Which is wrong?", choices)
+}
+
+// Asks for the fact again.
+fn correct(book: Rulebook, zone: Zone, fact: Fact, edit heard: Facts) {
   claim if succeeds { is_updated(heard, old heard) }
   claim keeps_answers(heard, old heard)
   claim if succeeds { is_safely_changed(heard, old heard, book.codes) }
   claim if fails { heard == old heard }
 
-  lines = report.fact_lines(book, shown, today_in(zone))
-  match ask.menu("Which is wrong?", ["Nothing, go back"] + lines + others) {
-    0 => {}
-    1 => heard.transaction.date = ask_date(zone)
-    2 => heard.transaction.amount = ask_amount()
-    3 => heard.transaction.merchant = ask_merchant()
-    4 => heard.complaint = ask_complaint(book)
-    position if position > lines.size => return true
-    position => {
-      id = shown.answers.keys()[position - 5]
-      heard.answers[id] = ask_question(book, id, zone, heard)
-    }
+  match fact {
+    :date => heard.transaction.date = ask_date(zone)
+    :amount => heard.transaction.amount = ask_amount()
+    :merchant => heard.transaction.merchant = ask_merchant()
+    :complaint => heard.complaint = ask_complaint(book)
+    :answer(id) => heard.answers[id] = ask_question(book, id, zone, heard)
   }
-
-  false
 }
 
 fn ask_date(zone: Zone) -> Date {

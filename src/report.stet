@@ -2,7 +2,7 @@
 import printf
 import time { Date }
 import ./eligibility { Refusal }
-import ./facts { Answer, Facts, Opening, Transaction }
+import ./facts { Answer, Fact, Facts, Opening, Transaction }
 import ./narrowing { Filing }
 import ./rulebook { Code, Condition, Rulebook }
 
@@ -17,6 +17,9 @@ pub type Outcome = filed(Filing) | referred(Referral)
 
 // What became of the call's case.
 pub type Keeping = no_case | kept(Int) | not_kept
+
+// A fact as the report and the menu of corrections word it.
+pub data FactLine { fact: Fact, text: Text }
 
 // The day for which the outcome was decided.
 pub fn Outcome.today(self) -> Date {
@@ -60,7 +63,7 @@ pub fn account_lines(book: Rulebook, known: Known, statement: Str, today: Date) 
 
   var lines = List<Text>()
   if not listed.is_empty() { lines += ["", "Facts:"] }
-  for line in listed { lines.push("  {line}") }
+  for line in listed { lines.push("  {line.text}") }
 
   lines += ["", "Statement:"]
   if statement.is_blank() { lines.push("  (none taken)") }
@@ -136,22 +139,31 @@ fn unmet_text(book: Rulebook, condition: Condition, facts: Facts, deadline: Date
   }
 }
 
-fn opening_lines(opening: Opening, today: Date) -> List<Text> {
-  var lines = List<Text>()
-  if opening.date is some(date) { lines.push("Transaction date: {date_text(date, today)}") }
-  if opening.amount is some(amount) { lines.push("Amount: {amount}") }
-  if opening.merchant is some(merchant) { lines.push("Merchant: {merchant}") }
+fn opening_lines(opening: Opening, today: Date) -> List<FactLine> {
+  var lines = List<FactLine>()
+  if opening.date is some(date) {
+    lines.push(FactLine { fact: :date, text: "Transaction date: {date_text(date, today)}" })
+  }
+
+  if opening.amount is some(amount) {
+    lines.push(FactLine { fact: :amount, text: "Amount: {amount}" })
+  }
+
+  if opening.merchant is some(merchant) {
+    lines.push(FactLine { fact: :merchant, text: "Merchant: {merchant}" })
+  }
+
   lines
 }
 
 // The transaction's three facts and the complaint, and then the answers in the order of asking.
-pub fn fact_lines(book: Rulebook, facts: Facts, today: Date) -> List<Text> {
-  claim result.size == 4 + facts.answers.size  // The menu of corrections counts on this.
+pub fn fact_lines(book: Rulebook, facts: Facts, today: Date) -> List<FactLine> {
+  claim result.size == 4 + facts.answers.size
 
   complaint: Text = if facts.complaint is some(id) { book.complaint(id) } else { "(none listed)" }
   Transaction { date: charged, amount, merchant } = facts.transaction
   var lines = opening_lines(Opening { date: charged, amount, merchant }, today)
-  lines.push("Complaint: {complaint}")
+  lines.push(FactLine { fact: :complaint, text: "Complaint: {complaint}" })
 
   for id, answer in facts.answers {
     question = book.question(id)
@@ -164,7 +176,7 @@ pub fn fact_lines(book: Rulebook, facts: Facts, today: Date) -> List<Text> {
       :unknown => "not known"
     }
 
-    lines.push("{question.fact}: {words}")
+    lines.push(FactLine { fact: :answer(id), text: "{question.fact}: {words}" })
   }
 
   lines

@@ -113,7 +113,7 @@ test "a label can be reworded as any other, unless they're in one list and would
 
 test "a question can't be named like any of the report's own facts" {
   lines = report.fact_lines(samples.book(), samples.lamp("not_mine", []), model.date(0))
-  name = lines[each(0..lines.size)].cut(':').0
+  name = lines[each(0..lines.size)].text.cut(':').0
   space = each(Space.all).json
   expect mistake_after("Card shared", space + name + space)
     == "a question is named \"{name}\", like the report's own line"
