@@ -29,6 +29,12 @@ pub data Call { outcome: Outcome, statement: Text, is_confirmed: Bool }
 type Action = finish | correct | polish | refer
 type Correction = go_back | fact(Fact) | refer
 
+// How going over a case's facts ended.
+type Confirmation = confirmed | referred(why: Text)
+
+// How far a call back has come, which decides what's made of it if the line drops.
+type Stage = without_complaint | before_yes | after_yes
+
 const refer_choice = "Refer for another reason"
 
 spec fn two_qualify(codes: [Code], facts: Facts, today: Date) -> Bool {
@@ -170,22 +176,33 @@ pub fn resume(book: Rulebook, zone: Zone, kept: Recalled) -> Call {
   }
 
   say_what_is_dropped(kept)
-  if kept.dropped_complaint is not none {
-    interview.heard.complaint = ask_complaint(book) catch ask.Ended {} {
+  var stage: Stage = if kept.dropped_complaint is none { :before_yes } else { :without_complaint }
+  outcome = interview.call_back(edit stage) catch ask.Ended {} {
+    if stage is :without_complaint {
       Transaction { date, amount, merchant } = kept.facts.transaction
-      outcome = referral(:cut_short, :opening(Opening { date, amount, merchant }), today_in(zone))
-      return Call { outcome, statement: kept.statement, is_confirmed: false }
+      referral(:cut_short, :opening(Opening { date, amount, merchant }), today_in(zone))
+    } else {
+      interview.refer(:cut_short)
     }
   }
 
-  early_end = interview.confirm() catch ask.Ended {} { Reason.cut_short }
-  outcome = if early_end is some(reason) {
-    interview.refer(reason)
-  } else {
-    interview.run() catch ask.Ended {} { interview.refer(:cut_short) }
+  Call { outcome, statement: interview.statement, is_confirmed: stage is :after_yes }
+}
+
+// Goes on from this stage to the end of the call, and keeps `stage` up to date.
+fn Interview.call_back(edit self, edit stage: Stage) -> Outcome {
+  if stage is :without_complaint {
+    @heard.complaint = ask_complaint(@book)
+    stage = :before_yes
   }
 
-  Call { outcome, statement: interview.statement, is_confirmed: early_end is none }
+  match @confirm() {
+    :referred(why) => @refer(:by_interviewer(why))
+    :confirmed => {
+      stage = :after_yes
+      @run()
+    }
+  }
 }
 
 fn say_what_is_dropped(kept: Recalled) {
@@ -194,9 +211,8 @@ fn say_what_is_dropped(kept: Recalled) {
   for fact in kept.dropped_answers { ask.say("The answer for \"{fact}\" {why}") }
 }
 
-// Goes over the facts until the interviewer says that they're all true, and then returns none. If
-// the interviewer refers the call instead, it returns the reason.
-fn Interview.confirm(edit self) -> Reason? {
+// Goes over the facts until the interviewer says that they're all true, or refers the call.
+fn Interview.confirm(edit self) -> Confirmation {
   claim @book.codes == (old @book).codes
   claim if succeeds {
     is_updated(@heard, old @heard) and keeps_answers(@heard, old @heard)
@@ -204,15 +220,15 @@ fn Interview.confirm(edit self) -> Reason? {
 
   claim if succeeds {
     match result {
-      none => last is_still_true returned true
-      some(reason) => reason is :by_interviewer(_) and not @statement.is_blank()
+      :confirmed => last is_still_true returned true
+      :referred(_) => not @statement.is_blank()
     }
   }
 
   loop {
     invariant is_updated(@heard, old @heard) and keeps_answers(@heard, old @heard)
 
-    if is_still_true(@book, @zone, @heard, @statement) { return none }
+    if is_still_true(@book, @zone, @heard, @statement) { return :confirmed }
 
     // Any of them may matter on the day, so the menu has all that were shown.
     match ask_which_is_wrong(corrections(@book, @zone, @heard) + [(:refer, refer_choice)]) {
@@ -221,7 +237,7 @@ fn Interview.confirm(edit self) -> Reason? {
       :refer => {
         why = ask_for_reason()
         @take_missing_statement()
-        return :by_interviewer(why)
+        return :referred(why)
       }
     }
   }
