@@ -16,13 +16,19 @@ pub Refused is Shown {
   fn text(self) -> Text { @message }
 }
 
-// Keeps other desks from a case until it's dropped or its process ends. It doesn't stop anyone from
-// moving files by hand, so it also has the folder open, to tell that from another of the same name.
-type CaseLock { folder: Path, opened: io.File, number: Int, file: io.File }
+// A case as it was read under its lock, which keeps other desks from it until this is dropped or
+// its process ends.
+pub type LockedCase {
+  pub readonly number: Int,
+  pub readonly case: Case,
+  folder: Path,
+  // If the folder is moved by hand, this tells it from a new one of its name.
+  open_folder: io.File,
+  lock_file: io.File,
+}
 
 // An open case, which no other call can take up.
-pub type Held { pub readonly number: Int, pub readonly case: Case, lock: CaseLock }
-  claim @case.closing is none
+pub type Held = LockedCase where it.case.closing is none
 
 fn file_of(folder: Path, number: Int) -> Path { "{folder}/{number}.case" }
 
@@ -132,25 +138,44 @@ pub fn hold(folder: Path, number: Int) -> Held {
   }
 
   if not numbers(folder).has(number) { fail Refused { message: "there's no case {number}" } }
-  _ = load_open(folder, number)  // So that a case which is refused gets no lock file.
+
+  // This is checked first as well, so that a case which is refused gets no lock file.
+  check_open(number, load(folder, number) else fail removed(number))
   check_writable(folder)
-  lock = lock_case(folder, number)
-  Held { number, case: load_open(folder, number), lock }
+  locked = lock_case(folder, number) else fail removed(number)
+  check_open(number, locked.case)
+  locked
 }
 
-fn lock_case(folder: Path, number: Int) -> CaseLock {
-  claim never uses files except [files.read, io.open_to_write, io.create_new, io.File.lock]
-  claim if succeeds { io.File.lock returned _ }
+fn removed(number: Int) -> Refused { Refused { message: "case {number} was removed" } }
 
-  opened = io.open(folder)
+fn check_open(number: Int, case: Case) {
+  claim succeeds == (case.closing is none)
+
+  closing = case.closing else return
+  fail Refused {
+    message: "case {number} is closed. It ended on {closing.date} with \"{closing.verdict}\"",
+  }
+}
+
+// Takes the lock, and then reads the case. Returns none if it was removed.
+fn lock_case(folder: Path, number: Int) -> LockedCase? {
+  claim never uses files except [files.read, io.open_to_write, io.create_new, io.File.lock]
+  claim if succeeds {
+    io.File.lock returned _ and after io.File.lock returned _ {
+      last load(_, number) returned found and found == result?.case
+    }
+  }
+
+  open_folder = io.open(folder)
   _ = io.open_to_write(file_of(folder, number), create: false)  // Or it couldn't be replaced.
 
-  file = open_lock_file(folder, number)
-  file.lock(wait: 0s) catch io.Error { reason: :busy, .. } {
+  lock_file = open_lock_file(folder, number)
+  lock_file.lock(wait: 0s) catch io.Error { reason: :busy, .. } {
     fail Refused { message: "case {number} is in another call right now" }
   }
 
-  CaseLock { folder, opened, number, file }
+  LockedCase { number, case: try load(folder, number), folder, open_folder, lock_file }
 }
 
 // A save puts a new file in the case's place, so the lock is on an empty one beside it. That gets
@@ -162,52 +187,48 @@ fn open_lock_file(folder: Path, number: Int) -> io.File {
   }
 }
 
-fn load_open(folder: Path, number: Int) -> Case {
-  case = load(folder, number) else fail Refused { message: "case {number} was removed" }
-  closing = case.closing else return case
-  fail Refused {
-    message: "case {number} is closed. It ended on {closing.date} with \"{closing.verdict}\"",
+// Keeps a call back's ending in place of its case.
+pub fn Held.replace(self, case: Case) {
+  claim never uses files except [LockedCase.overwrite]
+  claim before LockedCase.overwrite(locked, contents) {
+    locked.case == @case and contents == case.encode()
   }
+
+  @overwrite(case.encode())
 }
 
-// This is the only way to change a case's file, which has to hold `found` still. Another desk has
+// This is the only way to change a case's file, which has to be as it was found. Another desk has
 // its turn at the file only if it's clearing a copy of this case, or if the lock was deleted.
-fn CaseLock.replace(self, found: Case, contents: [u8]) {
+fn LockedCase.overwrite(self, contents: [u8]) {
   claim never uses files except [files.read, io.update]
   claim io.update.calls.size == 1 and succeeds == (io.update returned _)
   claim before io.update(path) { identical(path, file_of(@folder, @number)) }
 
   io.update(file_of(@folder, @number), wait: 5s, stored => {
-    claim if succeeds { stored is some(bytes) and cases.decode(bytes) == found }
+    claim if succeeds { stored is some(bytes) and cases.decode(bytes) == @case }
     claim if succeeds { result == contents }
 
-    @check_unchanged(found, stored)
+    if not @is_as_found(stored) { fail changed(@number) }
     copy contents
   }) catch io.Error { reason: :missing, .. } {
     fail changed(@number)
   }
 }
 
-fn CaseLock.check_unchanged(self, found: Case, stored: [u8]?) {
-  is_same_folder = io.stat(@folder) is some(now) and now.is_same_file(@opened.stat())
-  is_same_case = stored is some(bytes) and cases.decode(bytes) == found
-  if not (is_same_folder and is_same_case) { fail changed(@number) }
+// Fails unless the case is still as it was found.
+pub fn LockedCase.check_unchanged(self) {
+  stored = file_changes.snapshot(file_of(@folder, @number)).bytes
+  if not @is_as_found(stored) { fail changed(@number) }
+}
+
+// `stored` is what the case's file holds now.
+fn LockedCase.is_as_found(self, stored: [u8]?) -> Bool {
+  is_same_folder = io.stat(@folder) is some(now) and now.is_same_file(@open_folder.stat())
+  is_same_folder and stored is some(bytes) and cases.decode(bytes) == @case
 }
 
 fn changed(number: Int) -> Refused {
   Refused { message: "case {number} was changed or moved meanwhile" }
-}
-
-pub fn Held.replace(self, case: Case) {
-  claim never uses files except [CaseLock.replace]
-  claim before CaseLock.replace(_, found, contents) { found == @case and contents == case.encode() }
-
-  @lock.replace(@case, case.encode())
-}
-
-// Fails unless the case is still as the call found it.
-pub fn Held.check_unchanged(self) {
-  @lock.check_unchanged(@case, file_changes.snapshot(file_of(@lock.folder, @number)).bytes)
 }
 
 // A purge that's under way. Any other waits until this is dropped or its process ends.
@@ -247,19 +268,19 @@ pub fn begin_purge(folder: Path) -> Purge {
 
 // Returns whether it removed the case.
 pub fn Purge.remove_if_old(self, number: Int, codes: [Code], cutoff: Date) -> Bool {
-  claim never uses files except [files.read, lock_case, CaseLock.replace, io.remove]
-  claim CaseLock.replace.calls.size <= 1
-  claim (succeeds and result) == (CaseLock.replace(_, _, removed_mark.bytes) returned _)
+  claim never uses files except [files.read, lock_case, LockedCase.overwrite, io.remove]
+  claim LockedCase.overwrite.calls.size <= 1
+  claim (succeeds and result) == (LockedCase.overwrite(_, removed_mark.bytes) returned _)
   claim before io.remove(path, _) {
-    CaseLock.replace returned _ and identical(path, lock_file_of(@folder, number))
+    LockedCase.overwrite returned _ and identical(path, lock_file_of(@folder, number))
   }
 
   // A case is removed only if it's old when it's read under its lock.
-  claim before CaseLock.replace(lock, case, _) {
-    identical(file_of(lock.folder, lock.number), file_of(@folder, number))
+  claim before LockedCase.overwrite(locked, _) {
+    identical(file_of(locked.folder, locked.number), file_of(@folder, number))
       and lock_case(_, number) returned _
-      and after lock_case returned _ { last load(_, number) returned some(case) }
-      and case.is_old(codes, cutoff)
+      and after io.File.lock returned _ { last load(_, number) returned some(locked.case) }
+      and locked.case.is_old(codes, cutoff)
   }
 
   // An old case isn't passed over in silence.
@@ -267,11 +288,14 @@ pub fn Purge.remove_if_old(self, number: Int, codes: [Code], cutoff: Date) -> Bo
     last load(_, number) returned found and not (found is some(case) and case.is_old(codes, cutoff))
   }
 
-  if load_old(@folder, number, codes, cutoff) is none { return false }
-  lock = lock_case(@folder, number)
-  case = load_old(@folder, number, codes, cutoff) else return false  // A call has changed it.
+  found = load(@folder, number) else return false
+  if not found.is_old(codes, cutoff) { return false }
+
+  // A call may have changed it since.
+  locked = lock_case(@folder, number) else return false
+  if not locked.case.is_old(codes, cutoff) { return false }
   @check_no_copy_of(number)
-  lock.replace(case, removed_mark)
+  locked.overwrite(removed_mark)
 
   // The case can't change again, so it needs no lock. If that empty file stays, it does no harm.
   io.remove(lock_file_of(@folder, number), durable: false) catch _ {}
@@ -284,9 +308,4 @@ fn Purge.check_no_copy_of(self, number: Int) {
       fail Refused { message: "case {number} can't be removed: a copy of it is left in \"{name}\"" }
     }
   }
-}
-
-fn load_old(folder: Path, number: Int, codes: [Code], cutoff: Date) -> Case? {
-  case = try load(folder, number)
-  if case.is_old(codes, cutoff) { case } else { none }
 }
