@@ -6,4 +6,4 @@ limits src/main.stet
   may edit $--cases, $TMPDIR, /tmp
   // The one program that's run is the interviewer's editor, which can be any.
   may run anything
-  only src/statement may use programs
+  only src/editor may use programs
