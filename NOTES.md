@@ -50,6 +50,8 @@
   only zero-width spaces. A yes-or-no question has no default.
 - Enter ends the statement. For more lines, use the editor, or paste them into a terminal that marks
   what's pasted.
+- The query about a date says how many days it's before the transaction. Yes keeps the date, and no
+  asks for just the date again.
 - If a call is cut short partway through a question, that question counts as unanswered, or keeps
   its earlier answer if it was being corrected. The query about a date is part of its question.
 
@@ -58,8 +60,9 @@
   the interviewer can type it again. With no terminal, what the editor prints goes to standard
   error.
 - If the editor fails or the call is cut short after an edit was saved, the edit is left in the
-  temporary folder. The screen names that file, and the report doesn't. An edit that isn't UTF-8 is
-  only shown, and its file is removed.
+  temporary folder. The screen names that file, and the report doesn't.
+- If an edit isn't UTF-8, or has a NUL as UTF-16 does, the interviewer is shown what could be read
+  of it. The statement stays as it was, and the file is removed. A U+FFFD saved as UTF-8 is taken.
 
 ### The report
 - A referral for more than one code names each of them.
@@ -69,8 +72,12 @@
   mattered on the day that it began.
 - Control characters are printed as U+FFFD, and the statement is indented, so that nothing typed
   can pass for a line of the report.
+- If the report can't be written, the program says why, and standard output may have part of it.
 
 ### Signals
+- A slow disk is waited for. After Ctrl-C or a hang-up, a save that takes more than five seconds
+  longer is "not kept". Another Ctrl-C changes nothing. The program ends by that signal, once it has
+  printed its report.
 - SIGTERM is treated like Ctrl-C, but ends the program within 15 seconds whatever it's waiting for.
 - Ctrl-C at a terminal's question is a key, and not a signal, so a slow save is then waited for
   until a signal comes.
@@ -80,25 +87,45 @@
   spaces. Capitals and the spaces between words do tell two of them apart.
 
 ### Calls back
-- A kept answer's wording is its question's `ask`, and for a `date_if`, the yes-or-no question too.
-  It has to match exactly. "Something else" is never dropped.
+- A kept complaint or answer is dropped, with a message, unless the codes file still has its id,
+  wording and kind of answer, and for a menu, its choice's id and wording. An answer's wording is
+  its question's `ask`, and for a `date_if`, the yes-or-no question too. It has to match exactly.
+- A dropped complaint is asked for first. "Something else" is never dropped.
+- A kept date isn't queried again.
 - Until the yes, the menu of corrections has every fact that's shown, even one that no code depends
   on today.
 - A yes isn't taken while the kept transaction date is later than today, as it can be at a desk in
   another time zone. The menu of corrections opens instead.
 - A case with no statement that's referred before the yes is asked for one, after the reason.
-- A call that's cut short before the yes still has its case's number in the report, unless the case
-  is no longer as it was found. Then it's "not kept" too.
+- A call that's killed, or is cut short before the yes, leaves its case as it was. If it's cut
+  short, its report still has the case's number.
+- If the case has changed during the call, or the folder was moved, the call says so and is "not
+  kept", however it ends.
 - A case that was put back with the same contents, in the same folder, is as it was found. One in
   another folder of the same name never is.
+- A case that's unknown, closed, removed, damaged or in another call is refused before any question.
 
 ### The folder
+- A case has the facts that its last report listed, and the statement. Case 1 is the file `1.case`,
+  and an empty `1.lock` appears once it has been resumed. A removed case's file stays, with just the
+  word "removed" in it.
+- A new call makes the folder if it's missing. `--resume`, `--list` and `--purge` need `--cases` and
+  a folder that's there, and exclude each other.
+- A new call takes the next number if another desk is saving under one, so a number may be skipped.
 - A case is damaged if its file can't be read, doesn't match its checksum, or doesn't hold a case.
 - A folder that can't be made or written stops a call before its first question. A full disk
   doesn't, if the folder is there.
 - If two desks save one case, as they can once its lock file is deleted, the second waits up to five
   seconds for the first, and is then "not kept".
+
+### The list and the purge
+- "File by" is the earliest deadline of the codes that aren't ruled out today, or on the day that
+  the case waits for. The list is sorted by it, and then by number. If a complaint is dropped, every
+  code counts as covering it.
+- The list and the purge name each damaged case on standard error, leave it, and go on.
+- A purge goes in order of number, and by the interview date of the report that closed a case.
 - A purge refuses a folder that can't be written, even if no case in it is old.
-- A purge clears what killed saves have left in the folder, whichever call it was for. If it can't
-  clear an old case's, that case can't be removed.
-- In a list or a purge too, exit code 3 outranks 4.
+- A purge clears what killed saves have left in the folder, whichever call it was for.
+- An old case can't be removed while it's in a call, while such a copy of it can't be cleared, or on
+  a disk with no room at all. The purge names it with the reason, and goes on.
+- If a purge's line can't be written, it names that case on standard error, and goes on.
