@@ -38,7 +38,11 @@ fn run_steps(book: Rulebook, zone: Zone, place: Place, edit watch: Watch) -> Sta
       and printed == report.text(book, call.outcome, call.statement, keeping).bytes
   }
 
-  // A call back saves only its own ending, and nothing if it's cut short before the yes.
+  // A call saves only its own ending, and a call back nothing if it's cut short before the yes.
+  claim before case_folder.add(_, case) {
+    last hold_interview returned call and cases.of_call(book, call.outcome, call.statement) == case
+  }
+
   claim before case_folder.Held.replace(_, case) {
     last hold_interview returned call
       and (call.is_confirmed or not call.outcome.is_cut_short())
